@@ -1,0 +1,21 @@
+# Notes
+
+## Open questions about the spec
+- **Is "unwanted turning" a torque, or the motion that follows?** It's taken as torque about the
+  balance point. A ship whose weight is lopsided can still wobble under a pure torque, but that
+  depends on the parts' shapes, which she doesn't list.
+- **Which mix, when many are pure?** The strongest. Among equally strong ones, one with the least
+  total throttle, so that no thrusters fire just to cancel each other.
+- **When can't she afford to lose a thruster?** When losing it alone makes a possible maneuver
+  impossible. A maneuver that only gets weaker doesn't count.
+- **Which thrusters are "working"?** All that she lists, except those that she names as broken.
+- **Are masses whole numbers too?** Yes, like the coordinates. She can pick a smaller unit.
+
+## Rules that must always hold
+1. No throttle is ever negative or above full power.
+2. A maneuver that's called pure really moves my ship that way, and leaves exactly zero unwanted
+   force and turning.
+3. A maneuver is called impossible only when no mix of my working thrusters can produce it.
+4. The balance point is exactly where my parts balance, and turning is measured around it.
+5. A thruster is listed as one that I can't afford to lose exactly when losing it costs a maneuver.
+6. A line that can't be understood is pointed out to me, and is never skipped or guessed at.
