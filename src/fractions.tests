@@ -1,0 +1,15 @@
+fn ratio(top: Int, bottom: Int) -> Fraction {
+  Fraction(Integer.from_int(top), Integer.from_int(bottom))
+}
+
+test "a fraction is shown in its lowest terms" {
+  expect "{ratio(6, 8)}" == "3/4"
+  expect "{ratio(-6, 8)}" == "-3/4"
+  expect "{ratio(8, 4)}" == "2"
+  expect "{ratio(0, 7)}" == "0"
+}
+
+test "a common factor makes no difference" (top: i16, bottom: u8, factor: u8) {
+  scale = Int(factor) + 1
+  expect ratio(top * scale, (Int(bottom) + 1) * scale) == ratio(top, Int(bottom) + 1)
+}
