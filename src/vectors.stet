@@ -32,8 +32,22 @@ pub fn Vector.add(self, other: Vector) -> Vector {
   Vector { x: @x.add(other.x), y: @y.add(other.y), z: @z.add(other.z) }
 }
 
+pub fn Vector.sub(self, other: Vector) -> Vector {
+  claim every axis: Axis { result.value(axis) == @value(axis) - other.value(axis) }
+
+  Vector { x: @x.sub(other.x), y: @y.sub(other.y), z: @z.sub(other.z) }
+}
+
 pub fn Vector.times(self, factor: Integer) -> Vector {
   claim every axis: Axis { result.value(axis) == @value(axis) * factor.value() }
 
   Vector { x: @x.mul(factor), y: @y.mul(factor), z: @z.mul(factor) }
+}
+
+pub fn Vector.cross(self, other: Vector) -> Vector {
+  Vector {
+    x: @y.mul(other.z).sub(@z.mul(other.y)),
+    y: @z.mul(other.x).sub(@x.mul(other.z)),
+    z: @x.mul(other.y).sub(@y.mul(other.x)),
+  }
 }
