@@ -1,0 +1,94 @@
+// Reads the text that describes a ship.
+import big { Integer }
+import system
+import unicode
+import ./balance { Part }
+import ./ships { Ship, Thruster }
+import ./vectors { Vector }
+
+pub type Mistake =
+  | not_utf8
+  | unknown_line(Text)
+  | bad_part
+  | bad_thruster
+  | not_whole(Text)
+  | negative_mass
+  | unprintable_name
+  | repeated_name(Text)
+
+pub type Problem = on_line(number: Int, Mistake) | weightless
+
+fn Mistake.message(self) -> Text {
+  match self {
+    :not_utf8 => "this isn't UTF-8 text"
+    :unknown_line(word) => "a line starts with part or thruster, but this one starts with {word}"
+    :bad_part => "write a part like this, with a one-word name: part hull mass 40 at 0 0 0"
+    :bad_thruster =>
+      "write a thruster like this, with a one-word name: thruster main at -5 0 0 push 9 0 0"
+    :not_whole(word) => "{word} isn't a whole number"
+    :negative_mass => "a mass can't be negative"
+    :unprintable_name => "this name has a character that can't be printed"
+    :repeated_name(name) => "there's already a thruster called {name}"
+  }
+}
+
+pub fn Problem.message(self) -> Text {
+  match self {
+    :on_line(number, mistake) => "line {number}: {mistake.message()}"
+    :weightless => "the ship weighs nothing, so add a line like this: part hull mass 40 at 0 0 0"
+  }
+}
+
+fn parse_number(word: Str) -> Integer {
+  Integer.parse_decimal(word, system.no_limit) else fail Mistake.not_whole(word)
+}
+
+fn parse_vector(x: Str, y: Str, z: Str) -> Vector {
+  Vector { x: parse_number(x), y: parse_number(y), z: parse_number(z) }
+}
+
+fn parse_part(words: [Str]) -> Part {
+  ["part", _, "mass", amount, "at", x, y, z] = words else fail Mistake.bad_part
+  mass = parse_number(amount)
+  if mass.negative { fail Mistake.negative_mass }
+  Part { mass, position: parse_vector(x, y, z) }
+}
+
+fn parse_thruster(words: [Str]) -> Thruster {
+  ["thruster", name, "at", x, y, z, "push", push_x, push_y, push_z] =
+    words else fail Mistake.bad_thruster
+  if name.chars.any(c => c.is_unsafe_to_print()) { fail Mistake.unprintable_name }
+  Thruster { name, place: parse_vector(x, y, z), push: parse_vector(push_x, push_y, push_z) }
+}
+
+// What the lines so far have listed.
+type Draft { parts: List<Part> = [], thrusters: List<Thruster> = [], names: Set<Text> = Set() }
+
+fn Draft.add_line(edit self, line: [u8]) {
+  text = line.utf8() else fail Mistake.not_utf8
+  (before_comment, _) = text.cut('#')
+  words = unicode.words(before_comment).list()
+  match words {
+    [] => {}
+    ["part", ..] => @parts.push(parse_part(words))
+    ["thruster", ..] => {
+      thruster = parse_thruster(words)
+      if not @names.add(unicode.name_key(thruster.name)) {
+        fail Mistake.repeated_name(thruster.name)
+      }
+
+      @thrusters.push(thruster)
+    }
+    [word, ..] => fail Mistake.unknown_line(word)
+  }
+}
+
+pub fn parse(input: [u8]) -> Ship {
+  var draft = Draft {}
+  without_byte_order_mark = input.strip_prefix("\u{feff}") else input
+  for index, line in without_byte_order_mark.split('\n').list() {
+    draft.add_line(line) catch mistake { fail Problem.on_line(index + 1, mistake) }
+  }
+
+  Ship.of(draft.parts, draft.thrusters) else fail Problem.weightless
+}
