@@ -30,6 +30,14 @@ pub spec fn Effect.value(self, motion: Motion) -> Int {
   if motion.is_spin { @turning.value(motion.axis) } else { @force.value(motion.axis) }
 }
 
+pub fn Effect.add(self, other: Effect) -> Effect {
+  Effect { force: @force.add(other.force), turning: @turning.add(other.turning) }
+}
+
+pub fn Effect.sub(self, other: Effect) -> Effect {
+  Effect { force: @force.sub(other.force), turning: @turning.sub(other.turning) }
+}
+
 // The thruster's distance from the balance point, multiplied by the ship's mass.
 pub spec fn arm(balance: Balance, thruster: Thruster, axis: Axis) -> Int {
   thruster.place.value(axis) * balance.mass.value() - balance.moment.value(axis)
