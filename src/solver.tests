@@ -1,4 +1,7 @@
+import random
 import ./fleet { lopsided, ship_with }
+import ./model { random_design }
+import ./ship_file
 
 fn throttles(ship: Ship, maneuver: Maneuver) -> Text? {
   mix = try solve(ship, maneuver)
@@ -40,4 +43,50 @@ test "the tiniest side effect makes a maneuver impossible, until it can be cance
   skewed = "at 0 0 0 push {huge} 1 0"
   expect throttles(ship_with([skewed]), :forward) is none
   expect throttles(ship_with([skewed, "at 0 0 0 push 0 -{huge} 0"]), :forward) == "1 1/{huge}"
+}
+
+test "matches the model on whether it's possible, how strong it is and its total throttle" {
+  var possible = 0, trimmed = 0
+  for seed in 0..300 {
+    design = random_design(u64(seed))
+    ship = ship_file.parse(design.file())
+    for maneuver in Maneuver.all {
+      pure =
+        design.corners(Int(maneuver.motion)).filter(corner => corner.output * maneuver.sign > 0)
+      solved = solve(ship, maneuver)
+      expect (solved is none) == pure.is_empty()
+      mix = solved else continue
+
+      shares = mix.shares.map(share => share.to_int() else panic("it's small"))
+      full = mix.full.to_int() else panic("it's small")
+      ours = pure.first_where(
+        corner => corner.shares.map(n => n * full) == shares.map(n => n * corner.full)
+      ) else panic("the mix isn't one of the model's")
+      for other in pure {
+        lead = ours.output.abs() * other.full - other.output.abs() * ours.full
+        expect lead >= 0
+        if lead == 0 {
+          expect ours.shares.sum() * other.full <= other.shares.sum() * ours.full
+        }
+      }
+
+      possible += 1
+      if shares.any(share => 0 < share < full) { trimmed += 1 }
+    }
+  }
+
+  expect possible > 400 and trimmed > 200  // The random ships aren't all hopeless or trivial.
+}
+
+// Thrusters on a tiny grid make for many ties, which is where a simplex search can go wrong. The
+// solver panics if its answer doesn't pass the checks.
+test "crowded ships get an answer" (seed: u64, count: u8) {
+  var rng = random.new(seed), text = "part hull mass 1 at 0 0 0\n"
+  for number in 0..Int(count) % 40 {
+    cells = List.filled_by(6, _ => "{rng.below(3) - 1}")
+    text.add("thruster t{number} at {cells[..3].join(" ")} push {cells[3..].join(" ")}\n")
+  }
+
+  ship = ship_file.parse(text)
+  for maneuver in Maneuver.all { _ = solve(ship, maneuver) }
 }
