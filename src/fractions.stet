@@ -24,6 +24,19 @@ pub Fraction is Shown {
   }
 }
 
+// Writes a positive fraction, times `factor`, to at most one decimal place. A rounded number is
+// marked, so that it can't be taken for an exact one.
+pub fn Fraction.roughly(self, factor: Int = 1) -> Text {
+  require @numerator.sign() > 0, factor > 0
+
+  scaled = @numerator.mul_int(factor).mul_int(10)
+  if scaled.compare(@denominator) < 0 { return "<0.1" }
+  tenths = scaled.div_rounded(@denominator, :half_up) else panic("a denominator is never zero")
+  mark = if tenths.mul(@denominator) == scaled { "" } else { "~" }
+  digits = "{tenths}".pad_start(2, '0')
+  "{mark}{digits[..digits.size - 1]}.{digits[digits.size - 1..]}".trim_suffix(".0")
+}
+
 // Divides by a number that's known to be a factor.
 pub fn divide_exactly(number: Integer, factor: Integer) -> Integer {
   claim result.value() * factor.value() == number.value()

@@ -13,3 +13,12 @@ test "a common factor makes no difference" (top: i16, bottom: u8, factor: u8) {
   scale = Int(factor) + 1
   expect ratio(top * scale, (Int(bottom) + 1) * scale) == ratio(top, Int(bottom) + 1)
 }
+
+test "a rounded number is marked" {
+  expect ratio(20, 1).roughly() == "20"
+  expect ratio(1, 10).roughly() == "0.1"
+  expect ratio(1, 8).roughly(100) == "12.5"
+  expect ratio(2, 3).roughly(100) == "~66.7"
+  expect ratio(9999, 10000).roughly(100) == "~100"
+  expect ratio(1, 10000).roughly(100) == "<0.1"
+}

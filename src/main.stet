@@ -4,6 +4,7 @@ import io
 import system
 import ./report
 import ./ship_file
+import ./solver
 
 // Checks whether a model spaceship's thrusters can slide and spin it every way.
 //
@@ -15,10 +16,11 @@ data Options { file: cli.FileOrDash }
 
 Options is cli.Cli { file as "FILE" }
 
-table Outcome | exit_code: u8 {
-  done        | 0
-  bad_input   | 2
-  lost_output | 3
+table Outcome  | exit_code: u8 {
+  steers       | 0
+  cannot_steer | 1
+  bad_input    | 2
+  lost_output  | 3
 }
 
 fn complain(outcome: Outcome, message: Str) -> u8 {
@@ -33,9 +35,16 @@ fn main() -> u8 {
 
   ship = ship_file.parse(input) catch problem { return complain(:bad_input, problem.message()) }
 
-  io.with_stdout(print => print(report.write(ship))) catch e {
+  findings = solver.survey(ship)
+  io.with_stdout(print => print(report.write(ship, findings))) catch e {
     return complain(:lost_output, "the output is incomplete: {e.text()}")
   }
 
-  Outcome.done.exit_code
+  outcome: Outcome = if findings.all(finding => finding.mix is not none) {
+    :steers
+  } else {
+    :cannot_steer
+  }
+
+  outcome.exit_code
 }

@@ -8,15 +8,53 @@ const probe = """
   thruster right at -2 -1 0 push 6 0 0
   """
 
+// The arms are 3/4 and 5/4, so the right thruster runs at 3/5 of the left one's throttle.
+const probe_report = """
+  Can it steer? Not every way. It can do 1 of the 12 maneuvers.
+
+  Balance point: x = 0, y = 1/4, z = 0 (total mass 4)
+
+  Firing table
+  Each mix is pure at these exact throttles, with every other thruster off.
+    Maneuver       Strength   Thruster  Power  Exact throttle
+    slide forward  force 9.6  left       100%  1
+                              right       60%  3/5
+
+  Missing maneuvers
+    slide back   no thruster pushes the ship this way
+    slide left   no thruster pushes the ship this way
+    slide right  no thruster pushes the ship this way
+    slide up     no thruster pushes the ship this way
+    slide down   no thruster pushes the ship this way
+    roll right   no thruster turns the ship this way
+    roll left    no thruster turns the ship this way
+    pitch down   no thruster turns the ship this way
+    pitch up     no thruster turns the ship this way
+    yaw left     every mix that does this also pushes or turns the ship another way
+    yaw right    every mix that does this also pushes or turns the ship another way
+
+  """
+
 fn with_tool(scene: fn()) {
   scenarios.run(main, autostart: false, files: [("probe", probe)], scene)
 }
 
 test "prints the report for a file or for standard input" with scenarios {
-  expected = CommandResult { stdout: "Balance point: x = 0, y = 1/4, z = 0 (total mass 4)\n" }
+  expected = CommandResult { exit_code: 1, stdout: probe_report }
   with_tool(() => {
     expect run_command("probe") == expected
     expect run_command("-", input: probe) == expected
+  })
+}
+
+const scout: [u8] = embed "../examples/scout.ship"
+
+test "a ship that can do everything exits with 0" with scenarios {
+  with_tool(() => {
+    ran = run_command("-", input: scout)
+    expect ran.exit_code == 0
+    expect ran.stdout.starts_with("Can it steer? Yes! It can do all 12 maneuvers.\n")
+    expect ran.stdout.contains("Missing maneuvers\n  none\n")
   })
 }
 
@@ -50,7 +88,7 @@ test "a damaged file is reported on or refused" (position: u16, new_byte: u8?) w
     if ran.exit_code == 2 {
       expect ran.stdout == "" and ran.stderr.starts_with("steer: ")
     } else {
-      expect ran.stdout.starts_with("Balance point: ") and ran.stderr == ""
+      expect ran.stdout.starts_with("Can it steer? ") and ran.stderr == ""
     }
   })
 }

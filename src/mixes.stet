@@ -75,6 +75,18 @@ pub fn Mix.add_up(self, ship: Ship, motion: Motion) -> Integer {
   sum
 }
 
+// Returns the force of a slide, or the torque of a spin.
+pub fn Mix.strength(self, ship: Ship, maneuver: Maneuver) -> Fraction {
+  require @shares.size == ship.thrusters.size
+  claim result.is_ratio(
+    @drive(ship, maneuver),
+    if maneuver.motion.is_spin { @full.value() * ship.balance.mass.value() } else { @full.value() },
+  )
+
+  drive = @add_up(ship, maneuver.motion).mul_int(maneuver.sign)
+  Fraction(drive, if maneuver.motion.is_spin { @full.mul(ship.balance.mass) } else { @full })
+}
+
 pub fn Mix.check_pure(self, ship: Ship, maneuver: Maneuver) -> Bool {
   claim result == @is_pure(ship, maneuver)
 

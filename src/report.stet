@@ -1,11 +1,84 @@
 // Words the findings for the user.
+import unicode { Align }
 import ./balance { Balance }
+import ./maneuvers { Maneuver }
+import ./mixes { Mix }
 import ./ships { Ship }
+import ./solver { Finding }
 import ./vectors { Axis }
+
+fn indented_table(rows: [List<Text>], alignments: [Align] = []) -> Text {
+  if rows.is_empty() { return "  none\n" }
+  unicode.format_table(rows, alignments).lines().map(line => "  {line}\n").join("")
+}
+
+fn verdict_section(findings: [Finding]) -> Text {
+  possible = findings.count(finding => finding.mix is not none)
+  if possible == findings.size {
+    "Can it steer? Yes! It can do all {possible} maneuvers.\n"
+  } else {
+    answer = if possible == 0 { "No" } else { "Not every way" }
+    "Can it steer? {answer}. It can do {possible} of the {findings.size} maneuvers.\n"
+  }
+}
 
 fn balance_section(balance: Balance) -> Text {
   point = Axis.all.map(axis => "{axis.name} = {balance.along(axis)}").join(", ")
   "Balance point: {point} (total mass {balance.mass})\n"
 }
 
-pub fn write(ship: Ship) -> Text { balance_section(ship.balance) }
+// Returns a row for each thruster that fires. Only the first names the maneuver.
+fn firing_rows(ship: Ship, maneuver: Maneuver, mix: Mix) -> List<List<Text>> {
+  kind = if maneuver.motion.is_spin { "torque" } else { "force" }
+  var rows = List<List<Text>>()
+  var heading: List<Text> = [maneuver.title, "{kind} {mix.strength(ship, maneuver).roughly()}"]
+  for at, thruster in ship.thrusters {
+    if not mix.fires(at) { continue }
+    throttle = mix.throttle(at)
+    rows.push(heading + [thruster.name, "{throttle.roughly(100)}%", "{throttle}"])
+    heading = ["", ""]
+  }
+
+  rows
+}
+
+fn firing_section(ship: Ship, findings: [Finding]) -> Text {
+  var rows = List<List<Text>>()
+  for finding in findings {
+    if finding.mix is some(mix) { rows.append(firing_rows(ship, finding.maneuver, mix)) }
+  }
+
+  if rows.is_empty() { return "Firing table\n  none\n" }
+  rows.insert(0, ["Maneuver", "Strength", "Thruster", "Power", "Exact throttle"])
+  "Firing table\nEach mix is pure at these exact throttles, with every other thruster off.\n"
+    + indented_table(rows, [:left, :left, :left, :right])
+}
+
+fn why_missing(ship: Ship, maneuver: Maneuver) -> Text {
+  if ship.effects.any(effect => effect.on(maneuver.motion).sign() == maneuver.sign) {
+    "every mix that does this also pushes or turns the ship another way"
+  } else {
+    "no thruster {if maneuver.motion.is_spin { "turns" } else { "pushes" }} the ship this way"
+  }
+}
+
+fn missing_section(ship: Ship, findings: [Finding]) -> Text {
+  var rows = List<List<Text>>()
+  for finding in findings {
+    if finding.mix is none {
+      rows.push([finding.maneuver.title, why_missing(ship, finding.maneuver)])
+    }
+  }
+
+  "Missing maneuvers\n{indented_table(rows)}"
+}
+
+pub fn write(ship: Ship, findings: [Finding]) -> Text {
+  sections = [
+    verdict_section(findings),
+    balance_section(ship.balance),
+    firing_section(ship, findings),
+    missing_section(ship, findings),
+  ]
+  sections.join("\n")
+}

@@ -19,8 +19,9 @@ expect_text() {
 }
 
 printf 'part hull mass 3 at 0 0 0\npart dish mass 1 at 0 1 0\n' > rock
-expect_exit 0 "$PROGRAM" rock
+expect_exit 1 "$PROGRAM" rock
 expect_text out 'Balance point: x = 0, y = 1/4, z = 0'
+expect_text out 'It can do 0 of the 12 maneuvers'
 
 expect_exit 2 "$PROGRAM" missing
 expect_text err 'no such file or folder'
