@@ -33,6 +33,10 @@ const probe_report = """
     yaw left     every mix that does this also pushes or turns the ship another way
     yaw right    every mix that does this also pushes or turns the ship another way
 
+  Thrusters you can't afford to lose
+    left   needed to slide forward
+    right  needed to slide forward
+
   """
 
 fn with_tool(scene: fn()) {

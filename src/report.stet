@@ -73,12 +73,30 @@ fn missing_section(ship: Ship, findings: [Finding]) -> Text {
   "Missing maneuvers\n{indented_table(rows)}"
 }
 
+fn vital_section(ship: Ship, findings: [Finding]) -> Text {
+  var rows = List<List<Text>>()
+  for at, thruster in ship.thrusters {
+    at_stake = findings.filter_map(finding => if finding.is_vital[at] {
+      finding.maneuver.title
+    } else {
+      none
+    })
+
+    if not at_stake.is_empty() {
+      rows.push([thruster.name, "needed to {at_stake.join(", ")}"])
+    }
+  }
+
+  "Thrusters you can't afford to lose\n{indented_table(rows)}"
+}
+
 pub fn write(ship: Ship, findings: [Finding]) -> Text {
   sections = [
     verdict_section(findings),
     balance_section(ship.balance),
     firing_section(ship, findings),
     missing_section(ship, findings),
+    vital_section(ship, findings),
   ]
   sections.join("\n")
 }

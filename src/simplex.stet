@@ -16,7 +16,7 @@ import ./vectors { Vector }
 // Throttles, as in a Mix, and the weights that should show that no mix is stronger.
 pub data Proposal { shares: List<Integer>, full: Integer, weights: Weights }
 
-type Setting = off | full | trimming
+type Setting = off | full | trimming | lost
 
 // One row of the basis's inverse, multiplied by the search's scale. A thruster's score here says
 // how far the trimmer has to go down when that thruster goes up.
@@ -78,7 +78,7 @@ fn Search.next_to_move(self, start: Int) -> Int? {
     is_worth_moving = match @settings[thruster] {
       :off => @benefit(thruster) > 0
       :full => @benefit(thruster) < 0
-      :trimming => false
+      :trimming | :lost => false
     }
 
     if is_worth_moving { return thruster }
@@ -166,6 +166,18 @@ fn Search.proposal(self) -> Proposal {
   by_motion =
     arrays.map(@rows[@wanted_row()].weights.by_motion, weight => weight.mul_int(@maneuver.sign))
   Proposal { shares, full: @scale, weights: Weights { by_motion } }
+}
+
+// Proposes the first pure mix that it comes to, which fires one thruster and at most five trimmers.
+// If there's none without the lost thruster, every throttle is off.
+pub fn first_found(ship: Ship, maneuver: Maneuver, lost: Int?) -> Proposal {
+  var search = Search(ship, maneuver)
+  if lost is some(thruster) { search.set(thruster, :lost) }
+  while search.next_to_move(0) is some(thruster) {
+    if search.move(thruster) { break }
+  }
+
+  search.proposal()
 }
 
 // Proposes the strongest pure mix. If there's none, every throttle is off.

@@ -1,9 +1,21 @@
 // Solves a maneuver. The search proposes each answer, and it's only given out once it's checked.
-import ./ceilings { is_impossible, is_strongest }
+import ./ceilings { does_without, is_impossible, is_strongest }
 import ./maneuvers { Maneuver }
 import ./mixes { Mix }
 import ./ships { Ship }
-import ./simplex
+import ./simplex { Proposal }
+
+// Returns the proposed mix, or none if the proposal shows that the maneuver is impossible.
+fn checked(proposal: Proposal, ship: Ship, maneuver: Maneuver, lost: Int?) -> Mix? {
+  claim if result is some(mix) { mix.is_pure(ship, maneuver) and does_without(mix, lost) }
+  claim (result is none) == is_impossible(ship, maneuver, lost)
+
+  if proposal.weights.show_impossible(ship, maneuver, lost) { return none }
+  mix = Mix.of(proposal.shares, proposal.full) else panic("the search left a throttle out of range")
+  if not mix.check_pure(ship, maneuver) { panic("the search's mix isn't pure") }
+  if lost is some(thruster) and mix.fires(thruster) { panic("the search fired a lost thruster") }
+  mix
+}
 
 // Returns the strongest pure mix, or none if the maneuver is impossible.
 pub fn solve(ship: Ship, maneuver: Maneuver) -> Mix? {
@@ -11,31 +23,67 @@ pub fn solve(ship: Ship, maneuver: Maneuver) -> Mix? {
     mix.is_pure(ship, maneuver) and is_strongest(mix, ship, maneuver)
   }
 
-  claim if result is none { is_impossible(ship, maneuver, none) }
+  claim (result is none) == is_impossible(ship, maneuver, none)
 
   proposal = simplex.strongest(ship, maneuver)
-  if proposal.weights.show_impossible(ship, maneuver, none) { return none }
-  mix = Mix.of(proposal.shares, proposal.full) else panic("the search left a throttle out of range")
-  if not mix.check_pure(ship, maneuver) { panic("the search's mix isn't pure") }
+  mix = try checked(proposal, ship, maneuver, none)
   if not proposal.weights.show_strongest(mix, ship, maneuver) { panic("the search stopped early") }
   mix
 }
 
-// What was found about one maneuver. It has no mix if it's impossible.
-pub data Finding { maneuver: Maneuver, mix: Mix? }
+fn any_mix(ship: Ship, maneuver: Maneuver, lost: Int?) -> Mix? {
+  claim if result is some(mix) { mix.is_pure(ship, maneuver) and does_without(mix, lost) }
+  claim (result is none) == is_impossible(ship, maneuver, lost)
+
+  checked(simplex.first_found(ship, maneuver, lost), ship, maneuver, lost)
+}
+
+// True if the ship can do the maneuver, but couldn't without this thruster.
+pub spec fn depends_on(ship: Ship, maneuver: Maneuver, thruster: Int) -> Bool {
+  not is_impossible(ship, maneuver, none) and is_impossible(ship, maneuver, thruster)
+}
+
+// Returns, for each thruster, whether losing it would cost the ship this maneuver.
+fn vital_thrusters(ship: Ship, maneuver: Maneuver) -> List<Bool> {
+  claim result.size == ship.thrusters.size
+  claim every thruster, is_vital in result { is_vital == depends_on(ship, maneuver, thruster) }
+
+  // A thruster that one pure mix leaves off isn't vital, so at most six need a search of their own.
+  mix = any_mix(ship, maneuver, none) else return List.filled(ship.thrusters.size, false)
+  var vital = List<Bool>()
+  for thruster in 0..ship.thrusters.size {
+    invariant vital.size == thruster
+    invariant every at, is_vital in vital { is_vital == depends_on(ship, maneuver, at) }
+
+    prove mix.fires(thruster) or does_without(mix, thruster)
+    vital.push(mix.fires(thruster) and any_mix(ship, maneuver, thruster) is none)
+  }
+
+  vital
+}
+
+// What was found about one maneuver.
+pub data Finding {
+  maneuver: Maneuver,
+  mix: Mix?,             // none if it's impossible
+  is_vital: List<Bool>,  // for each thruster
+}
 
 pub spec fn Finding.is_right(self, ship: Ship) -> Bool {
-  if @mix is some(mix) {
-    mix.is_pure(ship, @maneuver) and is_strongest(mix, ship, @maneuver)
-  } else {
-    is_impossible(ship, @maneuver, none)
-  }
+  (@mix is none) == is_impossible(ship, @maneuver, none)
+    and if @mix is some(mix) {
+      mix.is_pure(ship, @maneuver) and is_strongest(mix, ship, @maneuver)
+    } else {
+      true
+    }
+    and @is_vital.size == ship.thrusters.size
+    and every thruster, is_vital in @is_vital { is_vital == depends_on(ship, @maneuver, thruster) }
 }
 
 fn examine(ship: Ship, maneuver: Maneuver) -> Finding {
   claim result.maneuver == maneuver and result.is_right(ship)
 
-  Finding { maneuver, mix: solve(ship, maneuver) }
+  Finding { maneuver, mix: solve(ship, maneuver), is_vital: vital_thrusters(ship, maneuver) }
 }
 
 // Returns a finding for each of the twelve maneuvers.

@@ -45,6 +45,31 @@ test "the tiniest side effect makes a maneuver impossible, until it can be cance
   expect throttles(ship_with([skewed, "at 0 0 0 push 0 -{huge} 0"]), :forward) == "1 1/{huge}"
 }
 
+test "a thruster with a spare isn't vital, even if the spare is weaker" {
+  ship = ship_with(["at 0 1 0 push 9 0 0", "at 0 -3 0 push 9 0 0", "at 0 1 0 push 1 0 0"])
+  expect vital_thrusters(ship, :forward) == [false, true, false]
+  expect vital_thrusters(ship, :back) == [false, false, false]
+}
+
+test "matches the model on which thrusters are vital" {
+  var vital = 0, spare = 0
+  for seed in 0..300 {
+    design = random_design(u64(seed))
+    for finding in survey(ship_file.parse(design.file())) {
+      maneuver = finding.maneuver
+      pure =
+        design.corners(Int(maneuver.motion)).filter(corner => corner.output * maneuver.sign > 0)
+      for thruster in 0..design.thrusters.size {
+        firing = pure.count(corner => corner.shares[thruster] > 0)
+        expect finding.is_vital[thruster] == (firing > 0 and firing == pure.size)
+        if finding.is_vital[thruster] { vital += 1 } else if firing > 0 { spare += 1 }
+      }
+    }
+  }
+
+  expect vital > 200 and spare > 200
+}
+
 test "matches the model on whether it's possible, how strong it is and its total throttle" {
   var possible = 0, trimmed = 0
   for seed in 0..300 {
@@ -87,6 +112,5 @@ test "crowded ships get an answer" (seed: u64, count: u8) {
     text.add("thruster t{number} at {cells[..3].join(" ")} push {cells[3..].join(" ")}\n")
   }
 
-  ship = ship_file.parse(text)
-  for maneuver in Maneuver.all { _ = solve(ship, maneuver) }
+  _ = survey(ship_file.parse(text))
 }
