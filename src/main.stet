@@ -12,9 +12,12 @@ import ./solver
 //   part hull mass 40 at 0 0 0
 //   thruster main at -5 0 0 push 9 0 0
 // x is forward, y is left and z is up. The push is the force on the ship.
-data Options { file: cli.FileOrDash }
+data Options {
+  file: cli.FileOrDash,
+  broken: List<Text>,  // see how the ship flies without this thruster
+}
 
-Options is cli.Cli { file as "FILE" }
+Options is cli.Cli { file as "FILE", broken as "-b --broken NAME" }
 
 table Outcome  | exit_code: u8 {
   steers       | 0
@@ -33,10 +36,13 @@ fn main() -> u8 {
     return complain(:bad_input, "{e}")
   }
 
-  ship = ship_file.parse(input) catch problem { return complain(:bad_input, problem.message()) }
+  design = ship_file.parse(input) catch problem { return complain(:bad_input, problem.message()) }
+  ship = design.without(options.broken) catch e {
+    return complain(:bad_input, "--broken: there's no thruster called {e.name}")
+  }
 
   findings = solver.survey(ship)
-  io.with_stdout(print => print(report.write(ship, findings))) catch e {
+  io.with_stdout(print => print(report.write(ship, options.broken, findings))) catch e {
     return complain(:lost_output, "the output is incomplete: {e.text()}")
   }
 

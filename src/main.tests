@@ -62,6 +62,27 @@ test "a ship that can do everything exits with 0" with scenarios {
   })
 }
 
+test "breaking a vital thruster costs just the maneuvers that were listed for it" with scenarios {
+  with_tool(() => {
+    expect run_command("-", input: scout).stdout.contains("  brake         needed to slide back\n")
+    ran = run_command("- --broken brake", input: scout)
+    expect ran.exit_code == 1
+    expect ran.stdout.contains("It can do 11 of the 12 maneuvers.\nBroken thrusters: brake\n")
+    expect ran.stdout.contains(
+      "Missing maneuvers\n  slide back  no thruster pushes the ship this way\n\n"
+    )
+    expect ran.stdout.count("brake") == 1
+  })
+}
+
+test "either main engine can go, but not both" with scenarios {
+  with_tool(() => {
+    expect run_command("- -b main-left", input: scout).exit_code == 0
+    expect run_command("- -b main-right", input: scout).exit_code == 0
+    expect run_command("- -b main-left -b main-right", input: scout).exit_code == 1
+  })
+}
+
 fn refusal(message: Str) -> CommandResult {
   CommandResult { exit_code: 2, stderr: "steer: {message}\n" }
 }
@@ -73,6 +94,8 @@ test "bad input gets a message and no report" with scenarios {
       == refusal("line 5: 0.5 isn't a whole number")
     expect run_command("-", input: "")
       == refusal("the ship weighs nothing, so add a line like this: part hull mass 40 at 0 0 0")
+    expect run_command("probe --broken lefty")
+      == refusal("--broken: there's no thruster called lefty")
     expect run_command("").exit_code == 2
   })
 }

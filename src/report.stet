@@ -22,6 +22,10 @@ fn verdict_section(findings: [Finding]) -> Text {
   }
 }
 
+fn broken_line(broken: [Text]) -> Text {
+  if broken.is_empty() { "" } else { "Broken thrusters: {broken.join(", ")}\n" }
+}
+
 fn balance_section(balance: Balance) -> Text {
   point = Axis.all.map(axis => "{axis.name} = {balance.along(axis)}").join(", ")
   "Balance point: {point} (total mass {balance.mass})\n"
@@ -90,9 +94,9 @@ fn vital_section(ship: Ship, findings: [Finding]) -> Text {
   "Thrusters you can't afford to lose\n{indented_table(rows)}"
 }
 
-pub fn write(ship: Ship, findings: [Finding]) -> Text {
+pub fn write(ship: Ship, broken: [Text], findings: [Finding]) -> Text {
   sections = [
-    verdict_section(findings),
+    verdict_section(findings) + broken_line(broken),
     balance_section(ship.balance),
     firing_section(ship, findings),
     missing_section(ship, findings),

@@ -1,5 +1,6 @@
 // A ship, and what each of its thrusters does to it.
 import big { Integer }
+import unicode
 import ./balance { Balance, Part, total_mass }
 import ./vectors { Axis, Vector }
 
@@ -88,4 +89,22 @@ pub fn Ship.of(take parts: List<Part>, take thrusters: List<Thruster>) -> Ship? 
   balance = try Balance.of(parts)
   effects = thrusters.map(thruster => effect_of(balance, thruster))
   Ship { parts, thrusters, balance, effects }
+}
+
+pub fn Thruster.is_called(self, name: Str) -> Bool {
+  unicode.name_key(@name) == unicode.name_key(name)
+}
+
+pub type NoSuchThruster { pub name: Text }
+
+// Returns the same ship with only its working thrusters.
+pub fn Ship.without(self, broken: [Text]) -> Ship {
+  claim if succeeds { result.parts == @parts }
+
+  for name in broken {
+    if not @thrusters.any(thruster => thruster.is_called(name)) { fail NoSuchThruster { name } }
+  }
+
+  working = @thrusters.filter(thruster => not broken.any(name => thruster.is_called(name)))
+  Ship.of(@parts, working) else panic("the parts still have their mass")
 }
