@@ -29,6 +29,20 @@ pub fn random_design(seed: u64) -> Design {
   design
 }
 
+// Returns a ship with crooked thrusters all over it, which has too many for `corners`.
+pub fn bristling_design(seed: u64) -> Design {
+  var rng = random.new(seed), design = Design { parts: [], thrusters: [] }
+  for _ in 0..3 {
+    design.parts.push((1 + rng.below(50), point(edit rng, 9, false)))
+  }
+
+  for _ in 0..8 + rng.below(12) {
+    design.thrusters.push((point(edit rng, 9, false), point(edit rng, 9, false)))
+  }
+
+  design
+}
+
 fn point(edit rng: random.Rng, reach: Int, is_flat: Bool) -> [Int; 3] {
   width = 2 * reach + 1
   [
@@ -50,7 +64,7 @@ pub fn Design.file(self) -> Text {
 
 // Returns each thruster's force along x, y and z, and then its torque times the ship's mass. That's
 // the sum of its torque around each part, weighted by the part's mass.
-fn Design.outputs(self) -> List<[Int; 6]> {
+pub fn Design.outputs(self) -> List<[Int; 6]> {
   @thrusters.map(((place, push)) => {
     var output = [push[0], push[1], push[2], 0, 0, 0]
     for (mass, at) in @parts {

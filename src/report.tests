@@ -1,0 +1,95 @@
+// These tests read the printed report as the user would, and try what it says.
+import big { Integer }
+import ./fractions { Fraction }
+import ./model { Design, bristling_design }
+import ./ship_file
+import ./solver { survey }
+
+// In the order of the model's motions, with the positive direction first.
+const titles: List<Text> = [
+  "slide forward", "slide back", "slide left", "slide right", "slide up", "slide down",
+  "roll right", "roll left", "pitch down", "pitch up", "yaw left", "yaw right",
+]
+
+fn report_on(ship: Ship) -> Text { write(ship, [], survey(ship)) }
+
+// Returns the lines of the section with this heading.
+fn section(report: Str, heading: Str) -> List<Text> {
+  found = report.split_text("\n\n").first_where(text => text.starts_with(heading))
+    else panic("no such section")
+  found.lines()[1..].map(line => Text(line))
+}
+
+fn number(text: Str) -> Integer { Integer.parse_decimal(text) else panic("not a number") }
+
+// Fires the thrusters that the table lists for a maneuver, and returns the signs of what they do.
+fn fly(design: Design, report: Str, title: Str) -> List<Int> {
+  var totals = List.filled(6, Fraction(number("0"), number("1"))), is_wanted = false
+  for line in section(report, "Firing table") {
+    if not line.starts_with("   ") { is_wanted = line.starts_with("  {title} ") }
+    if not is_wanted { continue }
+
+    [.., name, _, throttle] = line.words().list() else panic("a row is too short")
+    (above, below) = throttle.cut('/')
+    (top, bottom) = (number(above), number(below else "1"))
+    expect top.sign() > 0 and top.compare(bottom) <= 0
+    output = design.outputs()[name[1..].to_int() else panic("not a thruster")]
+    for motion, edit total in totals {
+      added = top.mul_int(output[motion]).mul(total.denominator)
+      total = Fraction(total.numerator.mul(bottom).add(added), total.denominator.mul(bottom))
+    }
+  }
+
+  totals.map(total => total.numerator.sign())
+}
+
+fn is_missing(report: Str, title: Str) -> Bool {
+  section(report, "Missing maneuvers").any(line => line.starts_with("  {title} "))
+}
+
+test "the printed throttles are in range, and fly each maneuver with no side effects" {
+  var flown = 0
+  for seed in 0..60 {
+    design = bristling_design(u64(seed))
+    report = report_on(ship_file.parse(design.file()))
+    for at, title in titles {
+      var expected = List.filled(6, 0)
+      if not is_missing(report, title) {
+        expected[at / 2] = if at % 2 == 0 { 1 } else { -1 }
+        flown += 1
+      }
+
+      expect fly(design, report, title) == expected
+    }
+  }
+
+  expect 300 < flown < 720
+}
+
+test "breaking a thruster costs exactly the maneuvers that were printed beside it" {
+  var losses = 0
+  for seed in 0..20 {
+    ship = ship_file.parse(bristling_design(u64(seed)).file())
+    before = report_on(ship)
+    warnings = section(before, "Thrusters you can't afford to lose")
+    for thruster in ship.thrusters {
+      after = report_on(ship.without([thruster.name]))
+      for title in titles {
+        is_lost = is_missing(after, title) and not is_missing(before, title)
+        expect is_lost
+          == warnings.any(line => line.starts_with("  {thruster.name} ") and line.contains(title))
+        if is_lost { losses += 1 }
+      }
+    }
+  }
+
+  expect losses > 50
+}
+
+test "a ship with no thrusters has nothing to fire or to lose" {
+  report = report_on(ship_file.parse("part rock mass 1 at 0 0 0"))
+  expect report.starts_with("Can it steer? No. It can do 0 of the 12 maneuvers.\n")
+  expect section(report, "Firing table") == ["  none"]
+  expect titles.all(title => is_missing(report, title))
+  expect section(report, "Thrusters you can't afford to lose") == ["  none"]
+}
