@@ -19,3 +19,13 @@
 4. The balance point is exactly where my parts balance, and turning is measured around it.
 5. A thruster is listed as one that I can't afford to lose exactly when losing it costs a maneuver.
 6. A line that can't be understood is pointed out to me, and is never skipped or guessed at.
+
+## Other rules
+- Only the first mistake in a file is reported, and then there's no report.
+- A mass can be zero but not negative, and the whole ship has to weigh something.
+- A thruster with no push is allowed, and never fires.
+- Two thrusters can't share a name, even in different capitals. Parts can.
+- A thruster's name can't hold a control character.
+- `--broken` can be repeated, ignores capitals, and refuses a name that the ship doesn't have.
+- With `--broken`, the whole report is about the thrusters that still work.
+- `-` in place of the file reads standard input.
