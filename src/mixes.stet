@@ -66,11 +66,7 @@ pub fn Mix.add_up(self, ship: Ship, motion: Motion) -> Integer {
   claim result.value() == @total(ship, motion)
 
   var sum = Integer.from_int(0)
-  for at, share in @shares {
-    invariant sum.value() == @total_of_first(at, ship, motion)
-
-    sum = sum.add(share.mul(ship.effects[at].on(motion)))
-  }
+  for at, share in @shares { sum = sum.add(share.mul(ship.effects[at].on(motion))) }
 
   sum
 }

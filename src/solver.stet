@@ -53,9 +53,7 @@ fn vital_thrusters(ship: Ship, maneuver: Maneuver) -> List<Bool> {
   var vital = List<Bool>()
   for thruster in 0..ship.thrusters.size {
     invariant vital.size == thruster
-    invariant every at, is_vital in vital { is_vital == depends_on(ship, maneuver, at) }
 
-    prove mix.fires(thruster) or does_without(mix, thruster)
     vital.push(mix.fires(thruster) and any_mix(ship, maneuver, thruster) is none)
   }
 

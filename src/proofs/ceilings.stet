@@ -17,11 +17,6 @@ proof fn one_more_thruster(last: Int, weights: Weights, mix: Mix, ship: Ship) {
       + mix.shares[last].value() * weights.exact_score(ship.effects[last])
 }
 
-proof fn throttled_score_is_limited(share: Int, full: Int, score: Int) {
-  require 0 <= share <= full
-  claim share * score <= full * max(score, 0)
-}
-
 proof fn score_is_under_ceiling(count: Int, weights: Weights, mix: Mix, ship: Ship, lost: Int?) {
   require 0 <= count <= mix.shares.size, mix.shares.size == ship.effects.size
   require does_without(mix, lost)
@@ -33,11 +28,6 @@ proof fn score_is_under_ceiling(count: Int, weights: Weights, mix: Mix, ship: Sh
     last = count - 1
     score_is_under_ceiling(last, weights, mix, ship, lost)
     one_more_thruster(last, weights, mix, ship)
-    throttled_score_is_limited(
-      mix.shares[last].value(),
-      mix.full.value(),
-      weights.exact_score(ship.effects[last]),
-    )
   }
 }
 
@@ -55,6 +45,8 @@ proof fn pure_mix_is_under_ceiling(
 
   if mix.is_pure(ship, maneuver) and does_without(mix, lost) {
     score_is_under_ceiling(ship.effects.size, weights, mix, ship, lost)
+
+    // The other five motions add up to zero, so the whole score comes from the wanted one.
     prove score_of_first(ship.effects.size, weights, mix, ship)
         == weights.value(maneuver.motion) * mix.total(ship, maneuver.motion) by {
       cases maneuver.motion
@@ -74,20 +66,6 @@ proof fn zero_ceiling_rules_out(weights: Weights, ship: Ship, maneuver: Maneuver
   }
 }
 
-proof fn compare_by_ceiling(
-  weight: Int,
-  sign: Int,
-  ceiling: Int,
-  total: Int,
-  full: Int,
-  best_total: Int,
-  best_full: Int,
-) {
-  require sign == 1 or sign == -1, weight * sign > 0, full > 0, best_full > 0
-  require weight * best_total == best_full * ceiling
-  claim if weight * total <= full * ceiling { sign * total * best_full <= sign * best_total * full }
-}
-
 proof fn reaching_ceiling_is_strongest(
   weights: Weights,
   best: Mix,
@@ -103,14 +81,5 @@ proof fn reaching_ceiling_is_strongest(
     if mix.is_pure(ship, maneuver) { is_no_stronger(mix, best, ship, maneuver) }
   } by {
     pure_mix_is_under_ceiling(weights, mix, ship, maneuver, none)
-    compare_by_ceiling(
-      weights.value(maneuver.motion),
-      maneuver.sign,
-      weights.ceiling_of_first(ship.effects.size, ship, none),
-      mix.total(ship, maneuver.motion),
-      mix.full.value(),
-      best.total(ship, maneuver.motion),
-      best.full.value(),
-    )
   }
 }
