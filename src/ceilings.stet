@@ -13,6 +13,19 @@ part proofs/ceilings
 
 pub data Weights { by_motion: [Integer; 6] }
 
+pub fn Weights.of(weight: fn(Motion) -> Integer) -> Weights {
+  Weights {
+    by_motion: [
+      weight(:slide_x),
+      weight(:slide_y),
+      weight(:slide_z),
+      weight(:spin_x),
+      weight(:spin_y),
+      weight(:spin_z),
+    ],
+  }
+}
+
 pub fn Weights.on(self, motion: Motion) -> Integer { @by_motion[Int(motion)] }
 
 pub spec fn Weights.value(self, motion: Motion) -> Int { @by_motion[Int(motion)].value() }

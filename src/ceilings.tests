@@ -1,8 +1,7 @@
-import arrays
 import ./fleet { integers, lopsided }
 
-fn weights(numbers: [Int; 6]) -> Weights {
-  Weights { by_motion: arrays.map(numbers, n => Integer.from_int(n)) }
+fn weights(numbers: [Int]) -> Weights {
+  Weights.of(motion => Integer.from_int(numbers[Int(motion)]))
 }
 
 fn mix(shares: [Int], full: Int) -> Mix {
@@ -16,7 +15,7 @@ test "the right weights rule out a maneuver" {
 }
 
 test "no weights rule out a possible maneuver" (numbers: [i8; 6]) {
-  expect not weights(arrays.map(numbers, n => Int(n))).show_impossible(lopsided(), :forward, none)
+  expect not weights(numbers.map(n => Int(n))).show_impossible(lopsided(), :forward, none)
 }
 
 test "weights that ignore the wanted motion show nothing" {

@@ -5,7 +5,6 @@
 // unwanted motions may be given a trimmer, which is a thruster whose throttle follows the others'
 // to keep the side effects at zero (a basic variable). Every other thruster is off or at full
 // power.
-import arrays
 import big { Integer }
 import ./ceilings { Weights }
 import ./fractions { divide_exactly }
@@ -46,9 +45,7 @@ fn Search.new(ship: Ship, maneuver: Maneuver) -> Search {
 }
 
 fn only(motion: Motion) -> Weights {
-  var by_motion = arrays.map([0; 6], n => Integer.from_int(n))
-  by_motion[Int(motion)] = Integer.from_int(1)
-  Weights { by_motion }
+  Weights.of(other => Integer.from_int(if other == motion { 1 } else { 0 }))
 }
 
 fn Search.wanted_row(self) -> Int { Int(@maneuver.motion) }
@@ -130,15 +127,15 @@ fn Search.set(edit self, thruster: Int, setting: Setting) {
 // divisions are exact, so the numbers stay as small as the basis's minors.
 fn Search.pivot(edit self, pivot_row: Int, thruster: Int, scores: [Integer]) {
   pivot = scores[pivot_row]
-  base = arrays.map(@rows[pivot_row].weights.by_motion, weight => weight.mul_int(pivot.sign()))
+  base = Weights.of(motion => @rows[pivot_row].weights.on(motion).mul_int(pivot.sign()))
   new_scale = pivot.abs()
   for row, score in scores {
     for at, edit weight in @rows[row].weights.by_motion {
-      weight = divide_exactly(weight.mul(new_scale).sub(score.mul(base[at])), @scale)
+      weight = divide_exactly(weight.mul(new_scale).sub(score.mul(base.by_motion[at])), @scale)
     }
   }
 
-  @rows[pivot_row] = Row { weights: Weights { by_motion: base }, trimmer: thruster }
+  @rows[pivot_row] = Row { weights: base, trimmer: thruster }
   @scale = new_scale
 }
 
@@ -163,9 +160,8 @@ fn Search.proposal(self) -> Proposal {
     if row.trimmer is some(thruster) { shares[thruster] = @share(row) }
   }
 
-  by_motion =
-    arrays.map(@rows[@wanted_row()].weights.by_motion, weight => weight.mul_int(@maneuver.sign))
-  Proposal { shares, full: @scale, weights: Weights { by_motion } }
+  weights = Weights.of(motion => @rows[@wanted_row()].weights.on(motion).mul_int(@maneuver.sign))
+  Proposal { shares, full: @scale, weights }
 }
 
 // Proposes the first pure mix that it comes to, which fires one thruster and at most five trimmers.
