@@ -91,20 +91,55 @@ pub fn Ship.of(take parts: List<Part>, take thrusters: List<Thruster>) -> Ship? 
   Ship { parts, thrusters, balance, effects }
 }
 
-pub fn Thruster.is_called(self, name: Str) -> Bool {
+// Two names are the same if they differ only in capitals, or in how an accent was typed.
+pub spec fn is_same_name(a: Str, b: Str) -> Bool { unicode.name_key(a) == unicode.name_key(b) }
+
+fn Thruster.is_called(self, name: Str) -> Bool {
+  claim result == is_same_name(@name, name)
+
   unicode.name_key(@name) == unicode.name_key(name)
 }
 
 pub type NoSuchThruster { pub name: Text }
 
+pub spec fn Ship.has_thruster(self, name: Str) -> Bool {
+  any thruster in @thrusters { is_same_name(thruster.name, name) }
+}
+
+pub spec fn Thruster.works(self, broken: [Text]) -> Bool {
+  every name in broken { not is_same_name(@name, name) }
+}
+
 // Returns the same ship with only its working thrusters.
 pub fn Ship.without(self, broken: [Text]) -> Ship {
+  claim succeeds == every name in broken { @has_thruster(name) }
+  claim if fails unknown { broken.has(unknown.name) and not @has_thruster(unknown.name) }
   claim if succeeds { result.parts == @parts }
+  claim if succeeds {
+    result.thrusters == @thrusters.filter(thruster => thruster.works(broken))
+  }
+
+  // She never loses a thruster that she didn't name, and never flies on one that she did.
+  claim if succeeds {
+    every thruster in @thrusters {
+      result.thrusters.has(thruster) or any name in broken { is_same_name(thruster.name, name) }
+    }
+  }
+
+  claim if succeeds {
+    every name in broken { not result.has_thruster(name) }
+  }
 
   for name in broken {
     if not @thrusters.any(thruster => thruster.is_called(name)) { fail NoSuchThruster { name } }
   }
 
-  working = @thrusters.filter(thruster => not broken.any(name => thruster.is_called(name)))
+  var working = List<Thruster>()
+  for at, thruster in @thrusters {
+    invariant working == @thrusters[..at].filter(each => each.works(broken))
+
+    if not broken.any(name => thruster.is_called(name)) { working.push(thruster) }
+  }
+
   Ship.of(@parts, working) else panic("the parts still have their mass")
 }

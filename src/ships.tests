@@ -32,3 +32,9 @@ test "broken thrusters are left out, however they're capitalized" {
   expect ship.without([]).thrusters == ship.thrusters
   expect ship.without(["t1", "t3"]) fails NoSuchThruster { name: "t3" }
 }
+
+test "breaking a thruster spares those whose names only begin alike" {
+  ship = ship_with(List.filled(12, "at 0 0 0 push 1 0 0"))
+  expect ship.without(["t1"]).thrusters == ship.thrusters[..1] + ship.thrusters[2..]
+  expect ship.without(["t"]) fails NoSuchThruster { name: "t" }
+}
