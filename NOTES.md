@@ -22,6 +22,8 @@
 
 ## Other rules
 - Only the first mistake in a file is reported, and then there's no report.
+- A line ends with LF or CR LF. Any other line break in a comment, such as a lone CR, is a mistake
+  if text follows it, since that text would look like a line of its own.
 - A mass can be zero but not negative, and the whole ship has to weigh something.
 - A thruster with no push is allowed, and never fires.
 - Two thrusters can't share a name, even in different capitals. Parts can.

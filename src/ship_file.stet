@@ -8,6 +8,7 @@ import ./vectors { Vector }
 
 pub type Mistake =
   | not_utf8
+  | break_in_comment
   | unknown_line(Text)
   | bad_part
   | bad_thruster
@@ -21,6 +22,8 @@ pub type Problem = on_line(number: Int, Mistake) | weightless
 fn Mistake.message(self) -> Text {
   match self {
     :not_utf8 => "this isn't UTF-8 text"
+    :break_in_comment =>
+      "an unusual line break in this comment hides what follows, so use LF or CR LF line endings"
     :unknown_line(word) => "a line starts with part or thruster, but this one starts with {word}"
     :bad_part => "write a part like this, with a one-word name: part hull mass 40 at 0 0 0"
     :bad_thruster =>
@@ -61,11 +64,23 @@ fn parse_thruster(words: [Str]) -> Thruster {
   Thruster { name, place: parse_vector(x, y, z), push: parse_vector(push_x, push_y, push_z) }
 }
 
+fn is_line_break(c: Char) -> Bool {
+  c is '\r' | '\u{b}' | '\u{c}' | '\u{85}' | '\u{2028}' | '\u{2029}'
+}
+
+// Only LF ends a line, but her editor may show a new one after any line break. Text that follows
+// one in a comment could be a thruster that she believes she has listed.
+fn comment_hides_a_line(line: Str) -> Bool {
+  (_, some(comment)) = unicode.trim(line).cut('#') else return false
+  comment.chars.any(c => is_line_break(c))
+}
+
 // What the lines so far have listed.
 type Draft { parts: List<Part> = [], thrusters: List<Thruster> = [], names: Set<Text> = Set() }
 
 fn Draft.add_line(edit self, line: [u8]) {
   text = line.utf8() else fail Mistake.not_utf8
+  if comment_hides_a_line(text) { fail Mistake.break_in_comment }
   (before_comment, _) = text.cut('#')
   words = unicode.words(before_comment).list()
   match words {

@@ -52,3 +52,12 @@ test "a ship needs some mass" {
   expect parse("") fails :weightless
   expect parse("part sticker mass 0 at 0 0 0") fails :weightless
 }
+
+// An editor may start a new line at any of these, so what follows wouldn't look like a comment.
+test "a comment never swallows a thruster after an unusual line break" {
+  line_break = each("\r", "\u{b}", "\u{c}", "\u{85}", "\u{2028}", "\u{2029}")
+  thruster = "thruster brake at 0 0 0 push -1 0 0"
+  expect mistake_in("# brakes{line_break}{thruster}") == :break_in_comment
+  expect mistake_in("part fin mass 1 at 0 0 0 #{line_break}{thruster}\r") == :break_in_comment
+  expect mistake_in("{thruster} # nothing follows{line_break} \r") is none
+}
