@@ -2,7 +2,11 @@
 import big { Integer }
 import system
 import unicode
-import ./balance { Part }
+import ./balance { Part, total_mass }
+import ./file_format {
+  are_valid, has_break_in_comment, have_different_names, is_aboard, is_valid, number_in, part_from,
+  part_on, parts_in, thruster_from, thruster_on, thrusters_in, vector_in,
+}
 import ./ships { Ship, Thruster }
 import ./vectors { Vector }
 
@@ -43,21 +47,29 @@ pub fn Problem.message(self) -> Text {
 }
 
 fn parse_number(word: Str) -> Integer {
+  claim if succeeds { identical(number_in(word), some(result)) } else { number_in(word) is none }
+
   Integer.parse_decimal(word, system.no_limit) else fail Mistake.not_whole(word)
 }
 
 fn parse_vector(x: Str, y: Str, z: Str) -> Vector {
+  claim if succeeds { vector_in(x, y, z) == result } else { vector_in(x, y, z) is none }
+
   Vector { x: parse_number(x), y: parse_number(y), z: parse_number(z) }
 }
 
 fn parse_part(words: [Str]) -> Part {
+  claim if succeeds { part_from(words) == result } else { part_from(words) is none }
+
   ["part", _, "mass", amount, "at", x, y, z] = words else fail Mistake.bad_part
   mass = parse_number(amount)
-  if mass.negative { fail Mistake.negative_mass }
+  if mass.compare(Integer.from_int(0)) < 0 { fail Mistake.negative_mass }
   Part { mass, position: parse_vector(x, y, z) }
 }
 
 fn parse_thruster(words: [Str]) -> Thruster {
+  claim if succeeds { thruster_from(words) == result } else { thruster_from(words) is none }
+
   ["thruster", name, "at", x, y, z, "push", push_x, push_y, push_z] =
     words else fail Mistake.bad_thruster
   if name.chars.any(c => c.is_unsafe_to_print()) { fail Mistake.unprintable_name }
@@ -71,14 +83,34 @@ fn is_line_break(c: Char) -> Bool {
 // Only LF ends a line, but her editor may show a new one after any line break. Text that follows
 // one in a comment could be a thruster that she believes she has listed.
 fn comment_hides_a_line(line: Str) -> Bool {
+  claim result == has_break_in_comment(line)
+
   (_, some(comment)) = unicode.trim(line).cut('#') else return false
   comment.chars.any(c => is_line_break(c))
 }
 
 // What the lines so far have listed.
 type Draft { parts: List<Part> = [], thrusters: List<Thruster> = [], names: Set<Text> = Set() }
+  claim every thruster in @thrusters { @names.has(unicode.name_key(thruster.name)) }
+  claim every key in @names {
+    any thruster in @thrusters { unicode.name_key(thruster.name) == key }
+  }
 
 fn Draft.add_line(edit self, line: [u8]) {
+  claim succeeds == is_valid(line, old @thrusters)
+  claim if succeeds {
+    @parts == if part_on(line) is some(part) { old @parts + [part] } else { old @parts }
+  }
+
+  claim if succeeds {
+    @thrusters
+      == if thruster_on(line) is some(thruster) {
+        old @thrusters + [thruster]
+      } else {
+        old @thrusters
+      }
+  }
+
   text = line.utf8() else fail Mistake.not_utf8
   if comment_hides_a_line(text) { fail Mistake.break_in_comment }
   (before_comment, _) = text.cut('#')
@@ -98,10 +130,43 @@ fn Draft.add_line(edit self, line: [u8]) {
   }
 }
 
-pub fn parse(input: [u8]) -> Ship {
-  var draft = Draft {}
+fn lines_in(input: [u8]) -> List<[u8]> {
+  claim result == (input.strip_prefix("\u{feff}") else input).parts('\n')
+
   without_byte_order_mark = input.strip_prefix("\u{feff}") else input
-  for index, line in without_byte_order_mark.split('\n').list() {
+  without_byte_order_mark.split('\n').list()
+}
+
+pub fn parse(input: [u8]) -> Ship {
+  spec lines = lines_in(input)
+
+  // Every line is blank, a part or a thruster, and the ship has just what they list, in order.
+  claim succeeds == (are_valid(lines) and total_mass(parts_in(lines)) > 0)
+  claim if succeeds {
+    result.parts == parts_in(lines) and result.thrusters == thrusters_in(lines)
+  }
+
+  // Otherwise the complaint is about the first bad line, or there's none and the ship has no mass.
+  claim if fails :weightless { are_valid(lines) }
+  claim if fails :on_line(number, _) {
+    1 <= number <= lines.size and are_valid(lines[..number - 1]) and not are_valid(lines[..number])
+  }
+
+  // No thruster that she wrote down is dropped, and a name never stands for two of them.
+  claim if succeeds {
+    every line in lines { is_aboard(line, result.thrusters) }
+  }
+
+  claim if succeeds { have_different_names(result.thrusters) }
+
+  var draft = Draft {}
+  for index, line in lines_in(input) {
+    invariant are_valid(lines[..index])
+    invariant draft.parts == parts_in(lines[..index])
+    invariant draft.thrusters == thrusters_in(lines[..index])
+    invariant every earlier in lines[..index] { is_aboard(earlier, draft.thrusters) }
+    invariant have_different_names(draft.thrusters)
+
     draft.add_line(line) catch mistake { fail Problem.on_line(index + 1, mistake) }
   }
 

@@ -61,3 +61,40 @@ test "a comment never swallows a thruster after an unusual line break" {
   expect mistake_in("part fin mass 1 at 0 0 0 #{line_break}{thruster}\r") == :break_in_comment
   expect mistake_in("{thruster} # nothing follows{line_break} \r") is none
 }
+
+// The claims take the library's word for what a number is, and for which names are the same.
+test "nothing but a sign and digits is taken for a number" {
+  word =
+    each("-", "+", "--1", "+-1", "1-", "1e3", "1_000", "0x10", "1/2", "1.", "\u{2212}1", "\u{ff11}")
+  expect mistake_in("thruster a at 0 0 0 push 0 0 {word}") == :not_whole(word)
+}
+
+test "a number's leading zeros, and the sign of zero, make no difference" {
+  ship = parse("{hull}part p mass -0 at 010 -007 +0")
+  expect ship.parts[1] == Part { mass: Integer.from_int(0), position: Vector.of(10, -7, 0) }
+}
+
+test "a name is repeated however its accent was typed, but not if it has none" {
+  rest = "at 0 0 0 push 1 0 0\n"
+  first = "{hull}thruster fus\u{e9}e {rest}"
+  expect parse("{first}thruster FUSE\u{301}E {rest}") fails :on_line(3, :repeated_name(_))
+  expect parse("{first}thruster fusee {rest}").thrusters.size == 2
+}
+
+fn complaint_about(line: [u8]) -> Text {
+  Problem.on_line(3, mistake_in(line) else panic("it's a mistake")).message()
+}
+
+test "each complaint says what's wrong" {
+  expect complaint_about([0xff]) == "line 3: this isn't UTF-8 text"
+  expect complaint_about("#\rpart").starts_with("line 3: an unusual line break in this comment")
+  expect complaint_about("Thruster")
+    == "line 3: a line starts with part or thruster, but this one starts with Thruster"
+  expect complaint_about("part").starts_with("line 3: write a part like this")
+  expect complaint_about("thruster").starts_with("line 3: write a thruster like this")
+  expect complaint_about("part p mass -1 at 0 0 0") == "line 3: a mass can't be negative"
+  expect complaint_about("thruster \u{7} at 0 0 0 push 1 0 0")
+    == "line 3: this name has a character that can't be printed"
+  expect complaint_about("thruster Main at 0 0 0 push 1 0 0")
+    == "line 3: there's already a thruster called Main"
+}
