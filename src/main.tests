@@ -51,6 +51,57 @@ test "prints the report for a file or for standard input" with scenarios {
   })
 }
 
+// It balances at x = 1/3. The nose's push of 3 is canceled by the tail at 3/7 of its 7, and they're
+// 5 apart, for a torque of 15. The wing tips are 4 apart and can both push with 1, for 4.
+const spinner = """
+  part hull mass 2 at 0 0 0
+  part nose mass 1 at 1 0 0
+  thruster nose at 3 0 0 push 0 3 0
+  thruster tail at -2 0 0 push 0 -7 0
+  thruster port at 0 2 0 push 0 0 -1
+  thruster starboard at 0 -2 0 push 0 0 3000
+  """
+
+const spinner_report = """
+  Can it steer? Not every way. It can do 2 of the 12 maneuvers.
+
+  Balance point: x = 1/3, y = 0, z = 0 (total mass 3)
+
+  Firing table
+  Each mix is pure at these exact throttles, with every other thruster off.
+    Maneuver   Strength   Thruster    Power  Exact throttle
+    roll left  torque 4   port         100%  1
+                          starboard   <0.1%  1/3000
+    yaw left   torque 15  nose         100%  1
+                          tail       ~42.9%  3/7
+
+  Missing maneuvers
+    slide forward  no thruster pushes the ship this way
+    slide back     no thruster pushes the ship this way
+    slide left     every mix that does this also pushes or turns the ship another way
+    slide right    every mix that does this also pushes or turns the ship another way
+    slide up       every mix that does this also pushes or turns the ship another way
+    slide down     every mix that does this also pushes or turns the ship another way
+    roll right     no thruster turns the ship this way
+    pitch down     every mix that does this also pushes or turns the ship another way
+    pitch up       every mix that does this also pushes or turns the ship another way
+    yaw right      no thruster turns the ship this way
+
+  Thrusters you can't afford to lose
+    nose       needed to yaw left
+    tail       needed to yaw left
+    port       needed to roll left
+    starboard  needed to roll left
+
+  """
+
+test "prints the torque and the power of each spin" with scenarios {
+  with_tool(() => {
+    expect run_command("-", input: spinner)
+      == CommandResult { exit_code: 1, stdout: spinner_report }
+  })
+}
+
 const scout: [u8] = embed "../examples/scout.ship"
 
 test "a ship that can do everything exits with 0" with scenarios {

@@ -22,16 +22,28 @@ fn section(report: Str, heading: Str) -> List<Text> {
 
 fn number(text: Str) -> Integer { Integer.parse_decimal(text) else panic("not a number") }
 
-// Fires the thrusters that the table lists for a maneuver, and returns the signs of what they do.
-fn fly(design: Design, report: Str, title: Str) -> List<Int> {
-  var totals = List.filled(6, Fraction(number("0"), number("1"))), is_wanted = false
+// Returns the words of each row that the firing table has for a maneuver.
+fn rows_for(report: Str, title: Str) -> List<List<Text>> {
+  var rows = List<List<Text>>(), is_wanted = false
   for line in section(report, "Firing table") {
     if not line.starts_with("   ") { is_wanted = line.starts_with("  {title} ") }
-    if not is_wanted { continue }
+    if is_wanted { rows.push(line.words().map(word => Text(word))) }
+  }
 
-    [.., name, _, throttle] = line.words().list() else panic("a row is too short")
-    (above, below) = throttle.cut('/')
-    (top, bottom) = (number(above), number(below else "1"))
+  rows
+}
+
+fn read_throttle(text: Str) -> (Integer, Integer) {
+  (above, below) = text.cut('/')
+  (number(above), number(below else "1"))
+}
+
+// Fires the thrusters that the table lists for a maneuver, and returns the model's six outputs.
+fn fly(design: Design, report: Str, title: Str) -> List<Fraction> {
+  var totals = List.filled(6, Fraction(number("0"), number("1")))
+  for row in rows_for(report, title) {
+    [.., name, _, throttle] = row else panic("a row is too short")
+    (top, bottom) = read_throttle(throttle)
     expect top.sign() > 0 and top.compare(bottom) <= 0
     output = design.outputs()[name[1..].to_int() else panic("not a thruster")]
     for motion, edit total in totals {
@@ -40,7 +52,7 @@ fn fly(design: Design, report: Str, title: Str) -> List<Int> {
     }
   }
 
-  totals.map(total => total.numerator.sign())
+  totals
 }
 
 fn is_missing(report: Str, title: Str) -> Bool {
@@ -59,11 +71,61 @@ test "the printed throttles are in range, and fly each maneuver with no side eff
         flown += 1
       }
 
-      expect fly(design, report, title) == expected
+      expect fly(design, report, title).map(total => total.numerator.sign()) == expected
     }
   }
 
   expect 300 < flown < 720
+}
+
+// True if a number such as 12.5, ~66.7 or <0.1 is an honest way to show `top / bottom`.
+fn is_shown_as(top: Integer, bottom: Integer, shown: Str) -> Bool {
+  is_tiny = top.mul_int(10).compare(bottom) < 0
+  if is_tiny or shown == "<0.1" { return is_tiny and shown == "<0.1" }
+
+  (whole, tenth) = shown.trim_prefix("~").cut('.')
+  error = number("{whole}{tenth else "0"}").mul(bottom).sub(top.mul_int(10)).abs()
+  error.mul_int(2).compare(bottom) <= 0 and shown.starts_with("~") != error.is_zero()
+}
+
+test "each printed strength is the force or torque that the printed throttles make" {
+  var slides = 0, spins = 0
+  for seed in 0..60 {
+    design = bristling_design(u64(seed))
+    report = report_on(ship_file.parse(design.file()))
+    for at, title in titles {
+      if is_missing(report, title) { continue }
+      [_, _, kind, strength, _, _, _] = rows_for(report, title)[0] else panic("not a first row")
+      total = fly(design, report, title)[at / 2]
+      if title.starts_with("slide") {
+        expect kind == "force" and is_shown_as(total.numerator.abs(), total.denominator, strength)
+        slides += 1
+      } else {
+        // The model's torques are multiplied by the ship's mass.
+        bottom = total.denominator.mul_int(design.parts.sum(part => part.0))
+        expect kind == "torque" and is_shown_as(total.numerator.abs(), bottom, strength)
+        spins += 1
+      }
+    }
+  }
+
+  expect slides > 150 and spins > 150
+}
+
+test "each printed power is the exact throttle as a percentage" {
+  var rounded = 0
+  for seed in 0..60 {
+    report = report_on(ship_file.parse(bristling_design(u64(seed)).file()))
+    for row in titles.flat_map(title => rows_for(report, title)) {
+      [.., power, throttle] = row else panic("a row is too short")
+      (top, bottom) = read_throttle(throttle)
+      expect power.strip_suffix("%") is some(percent)
+        and is_shown_as(top.mul_int(100), bottom, percent)
+      if power.starts_with("~") { rounded += 1 }
+    }
+  }
+
+  expect rounded > 1000
 }
 
 test "breaking a thruster costs exactly the maneuvers that were printed beside it" {
