@@ -4,7 +4,7 @@ import io
 import system
 import ./report
 import ./ship_file
-import ./solver
+import ./solver { Survey }
 
 // Checks whether a model spaceship's thrusters can slide and spin it every way.
 //
@@ -41,16 +41,12 @@ fn main() -> u8 {
     return complain(:bad_input, "--broken: there's no thruster called {e.name}")
   }
 
-  findings = solver.survey(ship)
-  io.with_stdout(print => print(report.write(ship, options.broken, findings))) catch e {
+  survey = Survey.of(ship)
+  io.with_stdout(print => print(report.write(survey, options.broken))) catch e {
     return complain(:lost_output, "the output is incomplete: {e.text()}")
   }
 
-  outcome: Outcome = if findings.all(finding => finding.mix is not none) {
-    :steers
-  } else {
-    :cannot_steer
-  }
+  outcome: Outcome = if survey.can_steer() { :steers } else { :cannot_steer }
 
   outcome.exit_code
 }

@@ -16,3 +16,9 @@ pub table Maneuver | motion: Motion | sign: Int | title: Str {
   yaw_left         | :spin_z        | 1         | "yaw left"
   yaw_right        | :spin_z        | -1        | "yaw right"
 }
+
+// No way to move is left out or listed twice, so a ship that can do them all can really steer.
+claim every motion: Motion {
+  Maneuver.all.count(maneuver => maneuver.motion == motion and maneuver.sign == 1) == 1
+    and Maneuver.all.count(maneuver => maneuver.motion == motion and maneuver.sign == -1) == 1
+}

@@ -4,7 +4,7 @@ import ./balance { Balance }
 import ./maneuvers { Maneuver }
 import ./mixes { Mix }
 import ./ships { Ship }
-import ./solver { Finding }
+import ./solver { Survey, can_do, can_do_all }
 import ./vectors { Axis }
 
 fn indented_table(rows: [List<Text>], alignments: [Align] = []) -> Text {
@@ -12,13 +12,26 @@ fn indented_table(rows: [List<Text>], alignments: [Align] = []) -> Text {
   unicode.format_table(rows, alignments).lines().map(line => "  {line}\n").join("")
 }
 
-fn verdict_section(findings: [Finding]) -> Text {
-  possible = findings.count(finding => finding.mix is not none)
-  if possible == findings.size {
+fn verdict_section(survey: Survey) -> Text {
+  spec count = Maneuver.all.count(maneuver => can_do(survey.ship, maneuver))
+  claim if count == 12 { result == "Can it steer? Yes! It can do all 12 maneuvers.\n" }
+  claim if count == 0 {
+    result == "Can it steer? No. It can do 0 of the 12 maneuvers.\n"
+  }
+
+  claim if 0 < count < 12 {
+    result == "Can it steer? Not every way. It can do {count} of the 12 maneuvers.\n"
+  }
+
+  // She's never told yes while a maneuver is missing, or anything else when none is.
+  claim result.starts_with("Can it steer? Yes") == can_do_all(survey.ship)
+
+  possible = survey.count_possible()
+  if survey.can_steer() {
     "Can it steer? Yes! It can do all {possible} maneuvers.\n"
   } else {
     answer = if possible == 0 { "No" } else { "Not every way" }
-    "Can it steer? {answer}. It can do {possible} of the {findings.size} maneuvers.\n"
+    "Can it steer? {answer}. It can do {possible} of the {Maneuver.all.size} maneuvers.\n"
   }
 }
 
@@ -46,10 +59,10 @@ fn firing_rows(ship: Ship, maneuver: Maneuver, mix: Mix) -> List<List<Text>> {
   rows
 }
 
-fn firing_section(ship: Ship, findings: [Finding]) -> Text {
+fn firing_section(survey: Survey) -> Text {
   var rows = List<List<Text>>()
-  for finding in findings {
-    if finding.mix is some(mix) { rows.append(firing_rows(ship, finding.maneuver, mix)) }
+  for finding in survey.findings {
+    if finding.mix is some(mix) { rows.append(firing_rows(survey.ship, finding.maneuver, mix)) }
   }
 
   if rows.is_empty() { return "Firing table\n  none\n" }
@@ -66,21 +79,21 @@ fn why_missing(ship: Ship, maneuver: Maneuver) -> Text {
   }
 }
 
-fn missing_section(ship: Ship, findings: [Finding]) -> Text {
+fn missing_section(survey: Survey) -> Text {
   var rows = List<List<Text>>()
-  for finding in findings {
+  for finding in survey.findings {
     if finding.mix is none {
-      rows.push([finding.maneuver.title, why_missing(ship, finding.maneuver)])
+      rows.push([finding.maneuver.title, why_missing(survey.ship, finding.maneuver)])
     }
   }
 
   "Missing maneuvers\n{indented_table(rows)}"
 }
 
-fn vital_section(ship: Ship, findings: [Finding]) -> Text {
+fn vital_section(survey: Survey) -> Text {
   var rows = List<List<Text>>()
-  for at, thruster in ship.thrusters {
-    at_stake = findings.filter_map(finding => if finding.is_vital[at] {
+  for at, thruster in survey.ship.thrusters {
+    at_stake = survey.findings.filter_map(finding => if finding.is_vital[at] {
       finding.maneuver.title
     } else {
       none
@@ -94,13 +107,13 @@ fn vital_section(ship: Ship, findings: [Finding]) -> Text {
   "Thrusters you can't afford to lose\n{indented_table(rows)}"
 }
 
-pub fn write(ship: Ship, broken: [Text], findings: [Finding]) -> Text {
+pub fn write(survey: Survey, broken: [Text]) -> Text {
   sections = [
-    verdict_section(findings) + broken_line(broken),
-    balance_section(ship.balance),
-    firing_section(ship, findings),
-    missing_section(ship, findings),
-    vital_section(ship, findings),
+    verdict_section(survey) + broken_line(broken),
+    balance_section(survey.ship.balance),
+    firing_section(survey),
+    missing_section(survey),
+    vital_section(survey),
   ]
   sections.join("\n")
 }

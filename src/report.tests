@@ -3,7 +3,6 @@ import big { Integer }
 import ./fractions { Fraction }
 import ./model { Design, bristling_design }
 import ./ship_file
-import ./solver { survey }
 
 // In the order of the model's motions, with the positive direction first.
 const titles: List<Text> = [
@@ -11,7 +10,7 @@ const titles: List<Text> = [
   "roll right", "roll left", "pitch down", "pitch up", "yaw left", "yaw right",
 ]
 
-fn report_on(ship: Ship) -> Text { write(ship, [], survey(ship)) }
+fn report_on(ship: Ship) -> Text { write(Survey.of(ship), []) }
 
 // Returns the lines of the section with this heading.
 fn section(report: Str, heading: Str) -> List<Text> {

@@ -84,12 +84,36 @@ fn examine(ship: Ship, maneuver: Maneuver) -> Finding {
   Finding { maneuver, mix: solve(ship, maneuver), is_vital: vital_thrusters(ship, maneuver) }
 }
 
-// Returns a finding for each of the twelve maneuvers.
-pub fn survey(ship: Ship) -> List<Finding> {
-  claim result.size == Maneuver.all.size
-  claim every at, finding in result {
-    finding.maneuver == Maneuver.all[at] and finding.is_right(ship)
+// A ship, with a finding for each of the twelve maneuvers.
+pub type Survey { pub readonly ship: Ship, pub readonly findings: List<Finding> }
+  claim @findings.size == Maneuver.all.size
+  claim every at, finding in @findings {
+    finding.maneuver == Maneuver.all[at] and finding.is_right(@ship)
   }
 
-  Maneuver.all.map(maneuver => examine(ship, maneuver))
+pub fn Survey.of(take ship: Ship) -> Survey {
+  claim identical(result.ship, old ship)
+
+  findings = Maneuver.all.map(maneuver => examine(ship, maneuver))
+  Survey { ship, findings }
+}
+
+pub spec fn can_do(ship: Ship, maneuver: Maneuver) -> Bool {
+  not is_impossible(ship, maneuver, none)
+}
+
+pub spec fn can_do_all(ship: Ship) -> Bool {
+  every maneuver: Maneuver { can_do(ship, maneuver) }
+}
+
+pub fn Survey.count_possible(self) -> Int {
+  claim result == Maneuver.all.count(maneuver => can_do(@ship, maneuver))
+
+  @findings.count(finding => finding.mix is not none)
+}
+
+pub fn Survey.can_steer(self) -> Bool {
+  claim result == can_do_all(@ship)
+
+  @findings.all(finding => finding.mix is not none)
 }

@@ -55,7 +55,7 @@ test "matches the model on which thrusters are vital" {
   var vital = 0, spare = 0
   for seed in 0..300 {
     design = random_design(u64(seed))
-    for finding in survey(ship_file.parse(design.file())) {
+    for finding in Survey.of(ship_file.parse(design.file())).findings {
       maneuver = finding.maneuver
       pure =
         design.corners(Int(maneuver.motion)).filter(corner => corner.output * maneuver.sign > 0)
@@ -112,5 +112,5 @@ test "crowded ships get an answer" (seed: u64, count: u8) {
     text.add("thruster t{number} at {cells[..3].join(" ")} push {cells[3..].join(" ")}\n")
   }
 
-  _ = survey(ship_file.parse(text))
+  _ = Survey.of(ship_file.parse(text))
 }
