@@ -4,7 +4,7 @@ import ./balance { Balance }
 import ./maneuvers { Maneuver }
 import ./mixes { Mix }
 import ./ships { Ship }
-import ./solver { Survey, can_do, can_do_all }
+import ./solver { Survey, can_do, can_do_all, costs_a_maneuver }
 import ./vectors { Axis }
 
 fn indented_table(rows: [List<Text>], alignments: [Align] = []) -> Text {
@@ -72,6 +72,10 @@ fn firing_section(survey: Survey) -> Text {
 }
 
 fn why_missing(ship: Ship, maneuver: Maneuver) -> Text {
+  // She's only told that no thruster helps when that's so.
+  claim result.starts_with("no thruster")
+    == every effect in ship.effects { effect.value(maneuver.motion) * maneuver.sign <= 0 }
+
   if ship.effects.any(effect => effect.on(maneuver.motion).sign() == maneuver.sign) {
     "every mix that does this also pushes or turns the ship another way"
   } else {
@@ -79,32 +83,33 @@ fn why_missing(ship: Ship, maneuver: Maneuver) -> Text {
   }
 }
 
-fn missing_section(survey: Survey) -> Text {
-  var rows = List<List<Text>>()
-  for finding in survey.findings {
-    if finding.mix is none {
-      rows.push([finding.maneuver.title, why_missing(survey.ship, finding.maneuver)])
-    }
+// Returns a row for each maneuver that no mix can produce, and for no other.
+fn missing_rows(survey: Survey) -> List<List<Text>> {
+  spec missing = Maneuver.all.filter(maneuver => not can_do(survey.ship, maneuver))
+  claim result.size == missing.size
+  claim every at, maneuver in missing {
+    result[at] == [maneuver.title, why_missing(survey.ship, maneuver)]
   }
 
-  "Missing maneuvers\n{indented_table(rows)}"
+  survey.missing().map(maneuver => [maneuver.title, why_missing(survey.ship, maneuver)])
 }
 
-fn vital_section(survey: Survey) -> Text {
-  var rows = List<List<Text>>()
-  for at, thruster in survey.ship.thrusters {
-    at_stake = survey.findings.filter_map(finding => if finding.is_vital[at] {
-      finding.maneuver.title
-    } else {
-      none
-    })
+fn needed_to(maneuvers: [Maneuver]) -> Text {
+  "needed to {maneuvers.map(maneuver => maneuver.title).join(", ")}"
+}
 
-    if not at_stake.is_empty() {
-      rows.push([thruster.name, "needed to {at_stake.join(", ")}"])
-    }
+// Returns a row for each thruster whose loss would cost a maneuver, and for no other.
+fn vital_rows(survey: Survey) -> List<List<Text>> {
+  spec ship = survey.ship
+  spec vital =
+    range_list(0, ship.thrusters.size).filter(thruster => costs_a_maneuver(ship, thruster))
+  claim result.size == vital.size
+  claim every at, thruster in vital {
+    result[at] == [ship.thrusters[thruster].name, needed_to(survey.at_stake(thruster))]
   }
 
-  "Thrusters you can't afford to lose\n{indented_table(rows)}"
+  survey.vital()
+    .map(thruster => [survey.ship.thrusters[thruster].name, needed_to(survey.at_stake(thruster))])
 }
 
 pub fn write(survey: Survey, broken: [Text]) -> Text {
@@ -112,8 +117,8 @@ pub fn write(survey: Survey, broken: [Text]) -> Text {
     verdict_section(survey) + broken_line(broken),
     balance_section(survey.ship.balance),
     firing_section(survey),
-    missing_section(survey),
-    vital_section(survey),
+    "Missing maneuvers\n{indented_table(missing_rows(survey))}",
+    "Thrusters you can't afford to lose\n{indented_table(vital_rows(survey))}",
   ]
   sections.join("\n")
 }

@@ -117,3 +117,36 @@ pub fn Survey.can_steer(self) -> Bool {
 
   @findings.all(finding => finding.mix is not none)
 }
+
+pub fn Survey.missing(self) -> List<Maneuver> {
+  claim result == Maneuver.all.filter(maneuver => not can_do(@ship, maneuver))
+
+  Maneuver.all.filter(maneuver => @findings[Int(maneuver)].mix is none)
+}
+
+// Returns the maneuvers that the ship would lose along with this thruster.
+pub fn Survey.at_stake(self, thruster: Int) -> List<Maneuver> {
+  require 0 <= thruster < @ship.thrusters.size
+  claim result == Maneuver.all.filter(maneuver => depends_on(@ship, maneuver, thruster))
+
+  Maneuver.all.filter(maneuver => @findings[Int(maneuver)].is_vital[thruster])
+}
+
+pub spec fn costs_a_maneuver(ship: Ship, thruster: Int) -> Bool {
+  any maneuver: Maneuver { depends_on(ship, maneuver, thruster) }
+}
+
+// Returns the thrusters that she can't afford to lose.
+pub fn Survey.vital(self) -> List<Int> {
+  claim result
+    == range_list(0, @ship.thrusters.size).filter(thruster => costs_a_maneuver(@ship, thruster))
+
+  var vital = List<Int>()
+  for thruster in 0..@ship.thrusters.size {
+    invariant vital == range_list(0, thruster).filter(earlier => costs_a_maneuver(@ship, earlier))
+
+    if not @at_stake(thruster).is_empty() { vital.push(thruster) }
+  }
+
+  vital
+}
