@@ -30,6 +30,11 @@ pub fn Mix.fires(self, thruster: Int) -> Bool {
   @shares.get(thruster) is some(share) and not share.is_zero()
 }
 
+// Which of the first `count` thrusters fire.
+pub spec fn Mix.fired_of_first(self, count: Int) -> List<Int> {
+  range_list(0, count).filter(at => 0 <= at < @shares.size and @shares[at].value() > 0)
+}
+
 pub fn Mix.throttle(self, thruster: Int) -> Fraction {
   require 0 <= thruster < @shares.size
   claim result.is_ratio(@shares[thruster].value(), @full.value())
@@ -47,6 +52,13 @@ pub spec fn Mix.total_of_first(self, count: Int, ship: Ship, motion: Motion) -> 
 
 pub spec fn Mix.total(self, ship: Ship, motion: Motion) -> Int {
   @total_of_first(@shares.size, ship, motion)
+}
+
+pub proof fn Mix.something_fires(self, count: Int, ship: Ship, motion: Motion) {
+  decreases count
+  claim if @total_of_first(count, ship, motion) != 0 { not @fired_of_first(count).is_empty() }
+
+  if count > 0 { @something_fires(count - 1, ship, motion) }
 }
 
 // How hard the mix drives the maneuver, multiplied by `full`.

@@ -1,6 +1,7 @@
 // Words the findings for the user.
 import unicode { Align }
 import ./balance { Balance }
+import ./ceilings { is_strongest }
 import ./maneuvers { Maneuver }
 import ./mixes { Mix }
 import ./ships { Ship }
@@ -44,12 +45,40 @@ fn balance_section(balance: Balance) -> Text {
   "Balance point: {point} (total mass {balance.mass})\n"
 }
 
-// Returns a row for each thruster that fires. Only the first names the maneuver.
-fn firing_rows(ship: Ship, maneuver: Maneuver, mix: Mix) -> List<List<Text>> {
+// Returns a row for each thruster that fires, and for no other. Only the first names the maneuver.
+fn mix_rows(ship: Ship, maneuver: Maneuver, mix: Mix) -> List<List<Text>> {
+  require mix.shares.size == ship.thrusters.size
+  spec fired = mix.fired_of_first(mix.shares.size)
+  claim result.size == fired.size
+  claim every at, thruster in fired { shows_throttle(result[at], ship, mix, thruster) }
+  claim every at, row in result {
+    if at == 0 { shows_strength(row, ship, maneuver, mix) } else { row[0] == "" and row[1] == "" }
+  }
+
   kind = if maneuver.motion.is_spin { "torque" } else { "force" }
   var rows = List<List<Text>>()
   var heading: List<Text> = [maneuver.title, "{kind} {mix.strength(ship, maneuver).roughly()}"]
   for at, thruster in ship.thrusters {
+    invariant rows.size == mix.fired_of_first(at).size
+    invariant every row, earlier in mix.fired_of_first(at) {
+      shows_throttle(rows[row], ship, mix, earlier)
+    }
+
+    invariant heading.size == 2
+    invariant if rows.is_empty() {
+      shows_strength(heading, ship, maneuver, mix)
+    } else {
+      heading[0] == "" and heading[1] == ""
+    }
+
+    invariant every place, row in rows {
+      if place == 0 {
+        shows_strength(row, ship, maneuver, mix)
+      } else {
+        row.size == 5 and row[0] == "" and row[1] == ""
+      }
+    }
+
     if not mix.fires(at) { continue }
     throttle = mix.throttle(at)
     rows.push(heading + [thruster.name, "{throttle.roughly(100)}%", "{throttle}"])
@@ -59,12 +88,38 @@ fn firing_rows(ship: Ship, maneuver: Maneuver, mix: Mix) -> List<List<Text>> {
   rows
 }
 
-fn firing_section(survey: Survey) -> Text {
-  var rows = List<List<Text>>()
-  for finding in survey.findings {
-    if finding.mix is some(mix) { rows.append(firing_rows(survey.ship, finding.maneuver, mix)) }
+spec fn shows_throttle(row: [Text], ship: Ship, mix: Mix, thruster: Int) -> Bool {
+  0 <= thruster < ship.thrusters.size
+    and thruster < mix.shares.size
+    and row.size == 5
+    and row[2] == ship.thrusters[thruster].name
+    and row[3].bytes == mix.throttle(thruster).roughly(100).bytes + "%".bytes
+    and row[4] == mix.throttle(thruster).text()
+}
+
+spec fn shows_strength(row: [Text], ship: Ship, maneuver: Maneuver, mix: Mix) -> Bool {
+  kind = if maneuver.motion.is_spin { "torque " } else { "force " }
+  mix.shares.size == ship.thrusters.size
+    and row.size >= 2
+    and row[0] == maneuver.title
+    and row[1].bytes == kind.bytes + mix.strength(ship, maneuver).roughly().bytes
+}
+
+fn firing_rows(survey: Survey, maneuver: Maneuver) -> List<List<Text>> {
+  claim result.is_empty() == not can_do(survey.ship, maneuver)
+  claim if survey.findings[Int(maneuver)].mix is some(mix) {
+    mix.is_pure(survey.ship, maneuver)
+      and is_strongest(mix, survey.ship, maneuver)
+      and result == mix_rows(survey.ship, maneuver, mix)
   }
 
+  mix = survey.findings[Int(maneuver)].mix else return []
+  proof mix.something_fires(mix.shares.size, survey.ship, maneuver.motion)
+  mix_rows(survey.ship, maneuver, mix)
+}
+
+fn firing_section(survey: Survey) -> Text {
+  var rows = Maneuver.all.flat_map(maneuver => firing_rows(survey, maneuver))
   if rows.is_empty() { return "Firing table\n  none\n" }
   rows.insert(0, ["Maneuver", "Strength", "Thruster", "Power", "Exact throttle"])
   "Firing table\nEach mix is pure at these exact throttles, with every other thruster off.\n"
