@@ -15,11 +15,22 @@ pub fn Fraction.new(top: Integer, bottom: Integer) -> Fraction {
   claim result.is_ratio(top.value(), bottom.value())
 
   common = top.magnitude.gcd(bottom.magnitude).to_integer()
-  Fraction { numerator: divide_exactly(top, common), denominator: divide_exactly(bottom, common) }
+  denominator = divide_exactly(bottom, common)
+  proof factors_are_positive(denominator.value(), common.value())
+  Fraction { numerator: divide_exactly(top, common), denominator }
+}
+
+proof fn factors_are_positive(a: Int, b: Int) {
+  require b >= 0, a * b > 0
+  claim a > 0 and b > 0
 }
 
 pub Fraction is Shown {
   fn text(self) -> Text {
+    spec top = signed_decimal(@numerator.value())
+    spec bottom = @denominator.value()
+    claim result.bytes == if bottom == 1 { top } else { top + ['/'] + signed_decimal(bottom) }
+
     if @denominator.to_int() == 1 { "{@numerator}" } else { "{@numerator}/{@denominator}" }
   }
 }
@@ -28,13 +39,32 @@ pub Fraction is Shown {
 // marked, so that it can't be taken for an exact one.
 pub fn Fraction.roughly(self, factor: Int = 1) -> Text {
   require @numerator.sign() > 0, factor > 0
+  spec top = @numerator.value() * factor * 10
+  spec bottom = @denominator.value()
+  spec nearest = (2 * top + bottom) / (2 * bottom)
+  claim if top < bottom { result == "<0.1" }
+  claim if top >= bottom and nearest * bottom == top { result.bytes == written_tenths(nearest) }
+  claim if top >= bottom and nearest * bottom != top {
+    result.bytes == ['~'] + written_tenths(nearest)
+  }
 
   scaled = @numerator.mul_int(factor).mul_int(10)
   if scaled.compare(@denominator) < 0 { return "<0.1" }
   tenths = scaled.div_rounded(@denominator, :half_up) else panic("a denominator is never zero")
-  mark = if tenths.mul(@denominator) == scaled { "" } else { "~" }
-  digits = "{tenths}".pad_start(2, '0')
-  "{mark}{digits[..digits.size - 1]}.{digits[digits.size - 1..]}".trim_suffix(".0")
+  mark = if tenths.mul(@denominator).compare(scaled) == 0 { "" } else { "~" }
+  "{mark}{write_tenths(tenths)}"
+}
+
+spec fn written_tenths(tenths: Int) -> [u8] {
+  whole = signed_decimal(tenths / 10)
+  if tenths % 10 == 0 { whole } else { whole + ['.'] + signed_decimal(tenths % 10) }
+}
+
+fn write_tenths(tenths: Integer) -> Text {
+  claim result.bytes == written_tenths(tenths.value())
+
+  split = tenths.div_rem_truncated(Integer.from_int(10)) else panic("ten isn't zero")
+  if split.remainder.is_zero() { "{split.quotient}" } else { "{split.quotient}.{split.remainder}" }
 }
 
 // Divides by a number that's known to be a factor.

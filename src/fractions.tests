@@ -22,3 +22,9 @@ test "a rounded number is marked" {
   expect ratio(9999, 10000).roughly(100) == "~100"
   expect ratio(1, 10000).roughly(100) == "<0.1"
 }
+
+test "a half rounds up, and can carry into the whole number" {
+  expect ratio(1, 4).roughly() == "~0.3"
+  expect ratio(199, 20).roughly() == "~10"
+  expect ratio(99, 1000).roughly() == "<0.1"
+}

@@ -6,7 +6,6 @@ import ./maneuvers { Maneuver }
 import ./mixes { Mix }
 import ./ships { Ship }
 import ./solver { Survey, can_do, can_do_all, costs_a_maneuver }
-import ./vectors { Axis }
 
 fn indented_table(rows: [List<Text>], alignments: [Align] = []) -> Text {
   if rows.is_empty() { return "  none\n" }
@@ -41,7 +40,11 @@ fn broken_line(broken: [Text]) -> Text {
 }
 
 fn balance_section(balance: Balance) -> Text {
-  point = Axis.all.map(axis => "{axis.name} = {balance.along(axis)}").join(", ")
+  claim result
+    == "Balance point: x = {balance.along(:x)}, y = {balance.along(:y)}, z = {balance.along(:z)}"
+      + " (total mass {balance.mass})\n"
+
+  point = "x = {balance.along(:x)}, y = {balance.along(:y)}, z = {balance.along(:z)}"
   "Balance point: {point} (total mass {balance.mass})\n"
 }
 
