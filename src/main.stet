@@ -2,9 +2,11 @@
 import cli
 import io
 import system
+import ./file_format { parts_in, thrusters_in }
 import ./report
 import ./ship_file
-import ./solver { Survey }
+import ./ships { Ship }
+import ./solver { Survey, can_do_all }
 
 // Checks whether a model spaceship's thrusters can slide and spin it every way.
 //
@@ -30,7 +32,42 @@ fn complain(outcome: Outcome, message: Str) -> u8 {
   io.report(outcome.exit_code, "steer: {system.unquoted_line(message)}")
 }
 
+// True if this is the ship that was read, less the thrusters that the command line calls broken.
+spec fn is_her_ship(ship: Ship, broken: [Text]) -> Bool {
+  any cli.read<Options>(_, _, _, _, _) returned options { options.broken == broken }
+    and any io.Reader.read_all(_, _) returned input {
+      ship.parts == parts_in(ship_file.lines_in(input))
+        and ship.thrusters
+          == thrusters_in(ship_file.lines_in(input)).filter(thruster => thruster.works(broken))
+    }
+}
+
 fn main() -> u8 {
+  // The report is about her ship. It's all that is printed, and the exit code agrees with it.
+  claim before report.write(survey, broken) { is_her_ship(survey.ship, broken) }
+  claim every report.write(survey, _) returned text {
+    if io.with_stdout never failed {
+      io.printed() == text.bytes and result == if can_do_all(survey.ship) { 0 } else { 1 }
+    } else {
+      result == 3
+    }
+  }
+
+  // A good file and good names always get a report, and whatever gets none exits with 2.
+  claim every cli.read<Options>(_, _, _, _, _) returned options {
+    every io.Reader.read_all(_, _) returned input {
+      if ship_file.parse(input) returns design {
+        (report.write called) == every name in options.broken { design.has_thruster(name) }
+      } else {
+        report.write never called
+      }
+    }
+  }
+
+  claim if cli.read<Options> returned _ and report.write never called {
+    result == 2 and io.printed() == []
+  }
+
   options = cli.read<Options>("steer") catch e { return cli.report(e) }
   input = io.reader_or_stdin(options.file.path()).read_all() catch e {
     return complain(:bad_input, "{e}")

@@ -130,7 +130,7 @@ fn Draft.add_line(edit self, line: [u8]) {
   }
 }
 
-fn lines_in(input: [u8]) -> List<[u8]> {
+pub fn lines_in(input: [u8]) -> List<[u8]> {
   claim result == (input.strip_prefix("\u{feff}") else input).parts('\n')
 
   without_byte_order_mark = input.strip_prefix("\u{feff}") else input

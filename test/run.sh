@@ -26,5 +26,9 @@ expect_text out 'It can do 0 of the 12 maneuvers'
 expect_exit 2 "$PROGRAM" missing
 expect_text err 'no such file or folder'
 
+with_output_closed() { "$@" >&-; }
+expect_exit 3 with_output_closed "$PROGRAM" rock
+expect_text err 'the output is incomplete'
+
 expect_exit 0 "$PROGRAM" --help
 expect_text out usage
