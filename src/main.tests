@@ -1,5 +1,6 @@
 // These tests run the real main on a simulated machine.
 import server/scenarios { CommandResult, run_command, start_command }
+import ./model { random_design, titles }
 
 const probe = """
   part hull mass 3 at 0 0 0
@@ -110,6 +111,7 @@ test "a ship that can do everything exits with 0" with scenarios {
     expect ran.exit_code == 0
     expect ran.stdout.starts_with("Can it steer? Yes! It can do all 12 maneuvers.\n")
     expect ran.stdout.contains("Missing maneuvers\n  none\n")
+    expect ran.stdout.contains("Balance point: x = -1/2, y = 1/4, z = 1/4 (total mass 80)\n")
   })
 }
 
@@ -130,8 +132,58 @@ test "either main engine can go, but not both" with scenarios {
   with_tool(() => {
     expect run_command("- -b main-left", input: scout).exit_code == 0
     expect run_command("- -b main-right", input: scout).exit_code == 0
-    expect run_command("- -b main-left -b main-right", input: scout).exit_code == 1
+    ran = run_command("- -b main-left -b main-right", input: scout)
+    expect ran.exit_code == 1 and ran.stdout.contains("\nBroken thrusters: main-left, main-right\n")
   })
+}
+
+// Returns a section's rows, with single spaces between their words.
+fn rows_in(section: Str) -> List<Text> {
+  section.lines()[1..].map(line => line.words().list().join(" ")).filter(row => row != "none")
+}
+
+// The titles that have a row in this section.
+fn titles_in(section: Str) -> List<Text> {
+  rows_in(section)
+    .filter_map(row => titles.first_where(title => row.starts_with(title)).map(title => copy title))
+}
+
+fn titles_where(f: fn(Int) -> Bool) -> List<Text> {
+  List.filled_by(titles.size, at => at).filter(f).map(at => copy titles[at])
+}
+
+test "the whole report matches the model, with up to two thrusters broken" with scenarios {
+  var possible = 0, warnings = 0
+  with_tool(() => {
+    for seed in 0..150 {
+      design = random_design(u64(seed))
+      broken = List.filled_by(seed % 3, at => (seed / 3 + at) % design.thrusters.size)
+      ran = run_command("-{broken.map(at => " -b T{at}").join("")}", input: design.file())
+      [verdict, balance, firing, missing, vital] =
+        ran.stdout.split_text("\n\n").list() else panic("a section is missing")
+
+      can_do = design.abilities(broken)
+      count = can_do.count(is_possible => is_possible)
+      expect ran.exit_code == 1 and verdict.contains("It can do {count} of the 12 maneuvers.")
+      expect balance == design.balance_line()
+      expect titles_in(firing) == titles_where(at => can_do[at])
+      expect titles_in(missing) == titles_where(at => not can_do[at])
+      expect broken.all(at => not firing.contains(" t{at} "))
+
+      var expected = List<Text>()
+      for thruster in 0..design.thrusters.size {
+        after = design.abilities(broken + [thruster])
+        lost = titles_where(at => can_do[at] and not after[at])
+        if not lost.is_empty() { expected.push("t{thruster} needed to {lost.join(", ")}") }
+      }
+
+      expect rows_in(vital) == expected
+      possible += count
+      warnings += expected.size
+    }
+  })
+
+  expect possible > 100 and warnings > 100
 }
 
 fn refusal(message: Str) -> CommandResult {

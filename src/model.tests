@@ -5,6 +5,12 @@
 // side effects. The model tries every such choice.
 import random
 
+// The maneuvers, in the order of `outputs`, with the positive direction first.
+pub const titles: List<Text> = [
+  "slide forward", "slide back", "slide left", "slide right", "slide up", "slide down",
+  "roll right", "roll left", "pitch down", "pitch up", "yaw left", "yaw right",
+]
+
 pub data Design { parts: List<(Int, [Int; 3])>, thrusters: List<([Int; 3], [Int; 3])> }
 
 // Returns a small ship. Most are flat or have straight thrusters, or they could seldom do anything.
@@ -148,4 +154,33 @@ fn eliminate(edit equations: List<List<Int>>, unknowns: Int) -> Int? {
   }
 
   denominator
+}
+
+fn fraction(top: Int, bottom: Int) -> Text {
+  common = top.gcd(bottom)
+  if common == bottom { "{top / common}" } else { "{top / common}/{bottom / common}" }
+}
+
+// Returns the line that gives the balance point.
+pub fn Design.balance_line(self) -> Text {
+  mass = @parts.sum(part => part.0)
+  point = List.filled_by(3, axis => fraction(@parts.sum(part => part.0 * part.1[axis]), mass))
+  "Balance point: x = {point[0]}, y = {point[1]}, z = {point[2]} (total mass {mass})"
+}
+
+// Returns, for each title, whether the ship can do it with these thrusters taken off.
+pub fn Design.abilities(self, lost: [Int]) -> List<Bool> {
+  var rest = Design { parts: @parts, thrusters: [] }
+  for at, thruster in @thrusters {
+    if not lost.has(at) { rest.thrusters.push(thruster) }
+  }
+
+  var abilities = List<Bool>()
+  for wanted in 0..6 {
+    corners = rest.corners(wanted)
+    abilities.push(corners.any(corner => corner.output > 0))
+    abilities.push(corners.any(corner => corner.output < 0))
+  }
+
+  abilities
 }

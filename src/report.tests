@@ -1,14 +1,8 @@
 // These tests read the printed report as the user would, and try what it says.
 import big { Integer }
 import ./fractions { Fraction }
-import ./model { Design, bristling_design }
+import ./model { Design, bristling_design, titles }
 import ./ship_file
-
-// In the order of the model's motions, with the positive direction first.
-const titles: List<Text> = [
-  "slide forward", "slide back", "slide left", "slide right", "slide up", "slide down",
-  "roll right", "roll left", "pitch down", "pitch up", "yaw left", "yaw right",
-]
 
 fn report_on(ship: Ship) -> Text { write(Survey.of(ship), []) }
 
