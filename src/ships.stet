@@ -44,11 +44,14 @@ pub spec fn arm(balance: Balance, thruster: Thruster, axis: Axis) -> Int {
   thruster.place.value(axis) * balance.mass.value() - balance.moment.value(axis)
 }
 
-// The physics that every claim about a maneuver rests on.
+// The physics that every claim about a maneuver rests on. It doesn't use Motion's columns, so that
+// a slip in those can't get into both the code and its claims.
 pub spec fn full_power(balance: Balance, thruster: Thruster, motion: Motion) -> Int {
   push = thruster.push
   match motion {
-    :slide_x | :slide_y | :slide_z => push.value(motion.axis)
+    :slide_x => push.value(:x)
+    :slide_y => push.value(:y)
+    :slide_z => push.value(:z)
     :spin_x =>
       arm(balance, thruster, :y) * push.value(:z) - arm(balance, thruster, :z) * push.value(:y)
     :spin_y =>
