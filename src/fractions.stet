@@ -16,6 +16,8 @@ pub fn Fraction.new(top: Integer, bottom: Integer) -> Fraction {
 
   common = top.magnitude.gcd(bottom.magnitude).to_integer()
   denominator = divide_exactly(bottom, common)
+
+  // The denominator stays positive, since it makes `bottom` with a factor that isn't negative.
   proof factors_are_positive(denominator.value(), common.value())
   Fraction { numerator: divide_exactly(top, common), denominator }
 }

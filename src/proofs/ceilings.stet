@@ -48,9 +48,7 @@ proof fn pure_mix_is_under_ceiling(
 
     // The other five motions add up to zero, so the whole score comes from the wanted one.
     prove score_of_first(ship.effects.size, weights, mix, ship)
-        == weights.value(maneuver.motion) * mix.total(ship, maneuver.motion) by {
-      cases maneuver.motion
-    }
+      == weights.value(maneuver.motion) * mix.total(ship, maneuver.motion)
   }
 }
 
