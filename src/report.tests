@@ -1,5 +1,6 @@
 // These tests read the printed report as the user would, and try what it says.
 import big { Integer }
+import ./fleet { ship_with }
 import ./fractions { Fraction }
 import ./model { Design, bristling_design, titles }
 import ./ship_file
@@ -147,4 +148,11 @@ test "a ship with no thrusters has nothing to fire or to lose" {
   expect section(report, "Firing table") == ["  none"]
   expect titles.all(title => is_missing(report, title))
   expect section(report, "Thrusters you can't afford to lose") == ["  none"]
+}
+
+test "a long firing table has a whole row for every thruster" {
+  rows = rows_for(report_on(ship_with(List.filled(1200, "at 0 0 0 push 1 0 0"))), "slide forward")
+  expect rows.size == 1200
+  expect rows[0] == ["slide", "forward", "force", "1200", "t0", "100%", "1"]
+  for at in 1..rows.size { expect rows[at] == ["t{at}", "100%", "1"] }
 }
