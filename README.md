@@ -38,8 +38,15 @@ for where the nose goes, and a roll for the wing that dips.
 ## How sure is it?
 All of the arithmetic is exact.
 
-**Proved for every ship:** the balance point is where the parts balance, and each thruster's force
-and turning around it are worked out correctly.
+**Proved for every file and every ship:**
+- Every line is blank or a comment, or becomes just the part or thruster that it describes, or else
+  the file is refused at its first bad line. A file with no bad line is only refused if the ship
+  weighs nothing. src/file_format.stet says what a good line is.
+- `--broken` takes away the thrusters that you name and no others, and refuses only a name that the
+  ship doesn't have.
+- The balance point is where the parts balance, and each thruster's force and turning around it are
+  worked out correctly.
+- The twelve maneuvers cover each slide and each spin, both ways.
 
 **Checked on every run, by checks that are proved right:**
 - No throttle is negative or above full power.
@@ -51,7 +58,32 @@ and turning around it are worked out correctly.
 
 If the search ever proposed a wrong answer, the program would stop and print no report.
 
-**Only tested:** that the search always ends with an answer that passes those checks, that a tie
-goes to the least total throttle, reading the file, leaving out the `--broken` thrusters, the
-maneuvers' names, and turning the answers into the printed report and the exit code. The tests
-compare small ships with a brute-force model, and fly the printed tables of larger ones.
+**Proved of the report, once those checks have passed:**
+- It's about the parts and the working thrusters in the text that was read.
+- The verdict counts the possible maneuvers, and says yes exactly when all twelve are possible.
+- The balance point's line has the exact point and the total mass.
+- A possible maneuver's firing rows name just the thrusters that its mix fires, each with its exact
+  throttle. An impossible one has no rows.
+- Strength and Power are right to the nearest tenth, and have a ~ exactly when they're rounded.
+  Anything below a tenth is <0.1.
+- The missing list has a row for each impossible maneuver and no other, and says "no thruster"
+  exactly when none pushes or turns the ship that way.
+- The can't-lose list has a row for each such thruster and no other, with the maneuvers at stake.
+- If the report can be written, it's all that goes to standard output, and the exit code is 0 when
+  all twelve maneuvers are possible and 1 when they aren't. If it can't, the code is 3. A file or a
+  name that's refused gets 2, and no report.
+
+**Where the proofs stop.** They say nothing about a run that crashes or never ends. They take the
+libraries' word for where a line's words begin and end, what number a word spells and which names
+are the same. They end at the text in each row's cells, and pick up again at the finished report.
+
+**Only tested:**
+- Putting the rows in columns under their headings, joining the names of the maneuvers at stake,
+  and the line that lists the broken thrusters.
+- That the search always ends with an answer that passes the checks, that a tie goes to the least
+  total throttle, and that fractions are in their lowest terms.
+- Which name goes with which maneuver, such as "pitch up".
+- Reading the command line, opening the file, and what each complaint says.
+
+The tests compare the reports on small ships with a brute-force model. For larger ones they fly the
+printed tables, and work out each Strength and Power again from the printed throttles.
