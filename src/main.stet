@@ -53,6 +53,9 @@ fn main() -> u8 {
     }
   }
 
+  // It never gives up before it has tried to read her file.
+  claim cli.read<Options> failed _ or io.reader_or_stdin failed _ or io.Reader.read_all called
+
   // A good file and good names always get a report, and whatever gets none exits with 2.
   claim every cli.read<Options>(_, _, _, _, _) returned options {
     every io.Reader.read_all(_, _) returned input {
