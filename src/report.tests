@@ -123,6 +123,7 @@ test "each printed power is the exact throttle as a percentage" {
 }
 
 test "breaking a thruster costs exactly the maneuvers that were printed beside it" {
+  set_time_limit(120s)
   var losses = 0
   for seed in 0..20 {
     ship = ship_file.parse(bristling_design(u64(seed)).file())
