@@ -25,6 +25,15 @@ egg='for (i = 0; i < count; i++) {
   put(3000 * x, 2000 * y, 1000 * z, -200 * x, -300 * y, -600 * z)
 }'
 
+# A grid on each face of a cube, which makes for many ties.
+cube='for (face = -13; face <= 13; face += 26) for (i = 0; i < 26 * 26; i++) {
+  a = int(i / 26) - 12; b = i % 26 - 12
+  put(face, a, b, -face, 0, 0); put(a, face, b, 0, -face, 0); put(a, b, face, 0, 0, -face)
+}'
+
+# A bank of engines at the tail, which can only push forward.
+bank='for (y = -31; y <= 31; y++) for (z = -31; z <= 31; z++) put(-50, y, z, 9, 0, 0)'
+
 # Runs the program on a lopsided hull with the thrusters on standard input.
 steer() {
   { printf 'part hull mass 7 at 0 0 0\npart dish mass 3 at 1 2 1\n'; cat; } | "$PROGRAM" - > out
@@ -40,8 +49,20 @@ expect_quick() {
   (ulimit -t "$seconds"; steer) || true
   grep -qE "It can do (all )?$2 " out || {
     echo "$1: expected $2 maneuvers within $seconds s, but got: $(head -n 1 out)"
-    exit 1
+    return 1
   }
 }
 
-thrusters "$egg" | expect_quick egg 12
+# Tries a layout in the orders that she might list it in.
+expect_quick_in_any_order() {
+  thrusters "$2" | expect_quick "$1, as laid out" "$3" || code=1
+  thrusters "$2" | sort -k 4,4n | expect_quick "$1, from tail to nose" "$3" || code=1
+  thrusters "$2" | sort -k 10,10n | expect_quick "$1, by upward push" "$3" || code=1
+}
+
+code=0
+expect_quick_in_any_order scattered "$scattered" 12
+expect_quick_in_any_order egg "$egg" 12
+expect_quick_in_any_order cube "$cube" 12
+expect_quick_in_any_order bank "$bank" 1
+exit "$code"
