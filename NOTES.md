@@ -5,7 +5,8 @@
   balance point. A ship whose weight is lopsided can still wobble under a pure torque, but that
   depends on the parts' shapes, which she doesn't list.
 - **Which mix, when many are pure?** The strongest. Among equally strong ones, one with the least
-  total throttle, so that no thrusters fire just to cancel each other.
+  total throttle, so that no thrusters fire just to cancel each other. If they tie on that too, it
+  can be any of them, but the same file always gets the same one.
 - **When can't she afford to lose a thruster?** When losing it alone makes a possible maneuver
   impossible. A maneuver that only gets weaker doesn't count.
 - **Which thrusters are "working"?** All that she lists, except those that she names as broken.

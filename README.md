@@ -82,6 +82,7 @@ are the same. They end at the text in each row's cells, and pick up again at the
   and the line that lists the broken thrusters.
 - That the search always ends with an answer that passes the checks, that a tie goes to the least
   total throttle, and that fractions are in their lowest terms.
+- That 4,000 thrusters take seconds, in several layouts and orders.
 - Which name goes with which maneuver, such as "pitch up".
 - Reading the command line, opening the file, and what each complaint says.
 

@@ -5,7 +5,11 @@
 // unwanted motions may be given a trimmer, which is a thruster whose throttle follows the others'
 // to keep the side effects at zero (a basic variable). Every other thruster is off or at full
 // power.
+//
+// Thrusters take turns in a shuffled order. She's likely to list neighbors together, and in that
+// order the search would creep along the hull, swapping each trimmer for one that's barely better.
 import big { Integer }
+import random
 import ./ceilings { Weights }
 import ./fractions { divide_exactly }
 import ./maneuvers { Maneuver }
@@ -28,10 +32,30 @@ type Search {
   rows: List<Row>,  // one for each motion
   scale: Integer,   // the basis's determinant, kept positive
   at_full: Effect,  // the sum of the thrusters that are at full power
+  turns: Turns,
 }
 
 // The point at which a trimmer stops a throttle's move, which is after `room / rate` of its range.
 type Stop { row: Int, room: Integer, rate: Integer, setting: Setting }
+
+// The thrusters stand in a ring, and take their turns starting from the place `first`.
+type Turns { ring: List<Int>, places: List<Int>, first: Int = 0 }
+
+// The seed is fixed, so that the same ship always gets the same report.
+fn Turns.new(count: Int) -> Turns {
+  var ring = List.filled_by(count, thruster => thruster), rng = random.new(0)
+  rng.shuffle(edit ring)
+  var places = List.filled(count, 0)
+  for place, thruster in ring { places[thruster] = place }
+
+  Turns { ring, places }
+}
+
+fn Turns.thruster_at(self, turn: Int) -> Int { @ring[(@first + turn) % @ring.size] }
+
+fn Turns.turn_of(self, thruster: Int) -> Int { (@places[thruster] - @first).floor_mod(@ring.size) }
+
+fn Turns.start_after(edit self, thruster: Int) { @first = @places[thruster] + 1 }
 
 fn Search.new(ship: Ship, maneuver: Maneuver) -> Search {
   Search {
@@ -41,6 +65,7 @@ fn Search.new(ship: Ship, maneuver: Maneuver) -> Search {
     rows: Motion.all.map(motion => Row { weights: only(motion) }),
     scale: Integer.from_int(1),
     at_full: Effect { force: Vector.of(0, 0, 0), turning: Vector.of(0, 0, 0) },
+    turns: Turns(ship.effects.size),
   }
 }
 
@@ -68,10 +93,10 @@ fn Search.benefit(self, thruster: Int) -> Int {
   saving.sign()
 }
 
-// Returns the first thruster that's worth moving, looking from `start` and wrapping around.
-fn Search.next_to_move(self, start: Int) -> Int? {
-  for offset in 0..@settings.size {
-    thruster = (start + offset) % @settings.size
+// Returns the thruster whose turn comes first, of those that are worth moving.
+fn Search.next_to_move(self) -> Int? {
+  for turn in 0..@settings.size {
+    thruster = @turns.thruster_at(turn)
     is_worth_moving = match @settings[thruster] {
       :off => @benefit(thruster) > 0
       :full => @benefit(thruster) < 0
@@ -95,11 +120,15 @@ fn Search.stop_in(self, row: Int, change: Integer) -> Stop {
   }
 }
 
-// A tie goes to a row with no trimmer, and then to the first thruster, as Bland's rule asks.
+// A tie goes to a row with no trimmer, and then to the earlier turn, as Bland's rule asks.
 fn Search.comes_before(self, a: Stop, b: Stop) -> Bool {
   order = a.room.mul(b.rate).compare(b.room.mul(a.rate))
   if order != 0 { return order < 0 }
-  (@rows[a.row].trimmer else -1) < (@rows[b.row].trimmer else -1)
+  @trimmer_turn(a.row) < @trimmer_turn(b.row)
+}
+
+fn Search.trimmer_turn(self, row: Int) -> Int {
+  if @rows[row].trimmer is some(thruster) { @turns.turn_of(thruster) } else { -1 }
 }
 
 // Returns none if the throttle can move through its whole range.
@@ -169,7 +198,7 @@ fn Search.proposal(self) -> Proposal {
 pub fn first_found(ship: Ship, maneuver: Maneuver, lost: Int?) -> Proposal {
   var search = Search(ship, maneuver)
   if lost is some(thruster) { search.set(thruster, :lost) }
-  while search.next_to_move(0) is some(thruster) {
+  while search.next_to_move() is some(thruster) {
     if search.move(thruster) { break }
   }
 
@@ -178,11 +207,11 @@ pub fn first_found(ship: Ship, maneuver: Maneuver, lost: Int?) -> Proposal {
 
 // Proposes the strongest pure mix. If there's none, every throttle is off.
 pub fn strongest(ship: Ship, maneuver: Maneuver) -> Proposal {
-  var search = Search(ship, maneuver), start = 0
-  while search.next_to_move(start) is some(thruster) {
-    // After a move of no distance, starting again from the first thruster is Bland's rule, without
-    // which the search could go round in circles forever.
-    start = if search.move(thruster) { thruster + 1 } else { 0 }
+  var search = Search(ship, maneuver)
+  while search.next_to_move() is some(thruster) {
+    // The turns stay as they are until a move gets somewhere. That's Bland's rule, without which
+    // the search could go round in circles forever.
+    if search.move(thruster) { search.turns.start_after(thruster) }
   }
 
   search.proposal()
