@@ -36,28 +36,33 @@ bank='for (y = -31; y <= 31; y++) for (z = -31; z <= 31; z++) put(-50, y, z, 9, 
 
 # Runs the program on a lopsided hull with the thrusters on standard input.
 steer() {
-  { printf 'part hull mass 7 at 0 0 0\npart dish mass 3 at 1 2 1\n'; cat; } | "$PROGRAM" - > out
+  { printf 'part hull mass 7 at 0 0 0\npart dish mass 3 at 1 2 1\n'; cat; } | "$PROGRAM" -
 }
 
 # A ship may take five times as long as one with scattered thrusters. The second line from `times`
 # is the CPU time of the shell's children, as in 0m2.3s.
-seconds=$( (thrusters "$scattered" | steer; times) |
+seconds=$( (thrusters "$scattered" | steer > /dev/null; times) |
   awk -F '[ms]' 'NR == 2 { print int(5 * (60 * $1 + $2)) + 1 }')
 
 # Expects the thrusters on standard input, which $1 describes, to give $2 maneuvers in good time.
 expect_quick() {
-  (ulimit -t "$seconds"; steer) || true
-  grep -qE "It can do (all )?$2 " out || {
-    echo "$1: expected $2 maneuvers within $seconds s, but got: $(head -n 1 out)"
+  (ulimit -t "$seconds"; steer > "$1") || true
+  grep -qE "It can do (all )?$2 " "$1" || {
+    echo "$1: expected $2 maneuvers within $seconds s, but got: $(head -n 1 "$1")"
     return 1
   }
 }
 
-# Tries a layout in the orders that she might list it in.
+# Tries a layout in the orders that she might list it in, side by side.
 expect_quick_in_any_order() {
-  thrusters "$2" | expect_quick "$1, as laid out" "$3" || code=1
-  thrusters "$2" | sort -k 4,4n | expect_quick "$1, from tail to nose" "$3" || code=1
-  thrusters "$2" | sort -k 10,10n | expect_quick "$1, by upward push" "$3" || code=1
+  runs=''
+  thrusters "$2" | expect_quick "$1, as laid out" "$3" &
+  runs="$runs $!"
+  thrusters "$2" | sort -k 4,4n | expect_quick "$1, from tail to nose" "$3" &
+  runs="$runs $!"
+  thrusters "$2" | sort -k 10,10n | expect_quick "$1, by upward push" "$3" &
+  runs="$runs $!"
+  for run in $runs; do wait "$run" || code=1; done
 }
 
 code=0
