@@ -137,6 +137,14 @@ test "either main engine can go, but not both" with scenarios {
   })
 }
 
+// A name that comes from a list with CR LF line endings still has its CR.
+test "a stray CR in a broken thruster's name doesn't garble the report" with scenarios {
+  with_tool(() => {
+    ran = run_command("- -b 'main-left\r' -b brake", input: scout)
+    expect ran.stdout.contains("\nBroken thrusters: main-left, brake\n")
+  })
+}
+
 // Returns a section's rows, with single spaces between their words.
 fn rows_in(section: Str) -> List<Text> {
   section.lines()[1..].map(line => line.words().list().join(" ")).filter(row => row != "none")
