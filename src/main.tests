@@ -145,6 +145,37 @@ test "a stray CR in a broken thruster's name doesn't garble the report" with sce
   })
 }
 
+// One way to type the name of one of the probe's thrusters.
+data Spelling { is_left: Bool, in_capitals: Bool, before: Padding, after: Padding }
+type Spellings = List<Spelling> where it.size <= 4
+
+table Padding | text: Str {
+  nothing     | ""
+  space       | " "
+  tab         | "\t"
+  cr          | "\r"
+  lf          | "\n"
+  separator   | "\u{2028}"
+}
+
+fn Spelling.typed(self) -> Text {
+  name = if @is_left { "left" } else { "right" }
+  "{@before.text}{if @in_capitals { name.upper_ascii() } else { name }}{@after.text}"
+}
+
+test "only which thrusters are broken matters, not how they're typed" (spellings: Spellings)
+    with scenarios {
+  var names = List<Text>()
+  if spellings.any(spelling => spelling.is_left) { names.push("left") }
+  if spellings.any(spelling => not spelling.is_left) { names.push("right") }
+  with_tool(() => {
+    ran = run_command("probe{spellings.map(spelling => " -b '{spelling.typed()}'").join("")}")
+    expect ran == run_command("probe{names.map(name => " -b {name}").join("")}")
+    expect ran.stdout.lines()[1]
+      == if names.is_empty() { "" } else { "Broken thrusters: {names.join(", ")}" }
+  })
+}
+
 // Returns a section's rows, with single spaces between their words.
 fn rows_in(section: Str) -> List<Text> {
   section.lines()[1..].map(line => line.words().list().join(" ")).filter(row => row != "none")
