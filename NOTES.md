@@ -30,5 +30,6 @@
 - Two thrusters can't share a name, even in different capitals. Parts can.
 - A thruster's name can't hold a control character.
 - `--broken` can be repeated, ignores capitals, and refuses a name that the ship doesn't have.
-- With `--broken`, the whole report is about the thrusters that still work.
+- With `--broken`, the whole report is about the thrusters that still work. It lists the broken
+  ones once each, as the file spells and orders them.
 - `-` in place of the file reads standard input.

@@ -5,7 +5,7 @@ import system
 import ./file_format { parts_in, thrusters_in }
 import ./report
 import ./ship_file
-import ./ships { Ship }
+import ./ships { Ship, Thruster }
 import ./solver { Survey, can_do_all }
 
 // Checks whether a model spaceship's thrusters can slide and spin it every way.
@@ -32,14 +32,17 @@ fn complain(outcome: Outcome, message: Str) -> u8 {
   io.report(outcome.exit_code, "steer: {system.unquoted_line(message)}")
 }
 
-// True if this is the ship that was read, less the thrusters that the command line calls broken.
-spec fn is_her_ship(ship: Ship, broken: [Text]) -> Bool {
-  any cli.read<Options>(_, _, _, _, _) returned options { options.broken == broken }
-    and any io.Reader.read_all(_, _) returned input {
+// True if this is the ship that was read, with the thrusters that the command line calls broken
+// taken off it and put in `broken`.
+spec fn is_her_ship(ship: Ship, broken: [Thruster]) -> Bool {
+  any cli.read<Options>(_, _, _, _, _) returned options {
+    any io.Reader.read_all(_, _) returned input {
+      listed = thrusters_in(ship_file.lines_in(input))
       ship.parts == parts_in(ship_file.lines_in(input))
-        and ship.thrusters
-          == thrusters_in(ship_file.lines_in(input)).filter(thruster => thruster.works(broken))
+        and ship.thrusters == listed.filter(thruster => thruster.works(options.broken))
+        and broken == listed.filter(thruster => not thruster.works(options.broken))
     }
+  }
 }
 
 fn main() -> u8 {
@@ -81,8 +84,9 @@ fn main() -> u8 {
     return complain(:bad_input, "--broken: there's no thruster called {e.name}")
   }
 
+  broken = design.thrusters_called(options.broken)
   survey = Survey.of(ship)
-  io.with_stdout(print => print(report.write(survey, options.broken))) catch e {
+  io.with_stdout(print => print(report.write(survey, broken))) catch e {
     return complain(:lost_output, "the output is incomplete: {e.text()}")
   }
 

@@ -4,7 +4,7 @@ import ./balance { Balance }
 import ./ceilings { is_strongest }
 import ./maneuvers { Maneuver }
 import ./mixes { Mix }
-import ./ships { Ship }
+import ./ships { Ship, Thruster }
 import ./solver { Survey, can_do, can_do_all, costs_a_maneuver }
 
 fn indented_table(rows: [List<Text>], alignments: [Align] = []) -> Text {
@@ -35,8 +35,9 @@ fn verdict_section(survey: Survey) -> Text {
   }
 }
 
-fn broken_line(broken: [Text]) -> Text {
-  if broken.is_empty() { "" } else { "Broken thrusters: {broken.join(", ")}\n" }
+fn broken_line(broken: [Thruster]) -> Text {
+  if broken.is_empty() { return "" }
+  "Broken thrusters: {broken.map(thruster => thruster.name).join(", ")}\n"
 }
 
 fn balance_section(balance: Balance) -> Text {
@@ -170,7 +171,7 @@ fn vital_rows(survey: Survey) -> List<List<Text>> {
     .map(thruster => [survey.ship.thrusters[thruster].name, needed_to(survey.at_stake(thruster))])
 }
 
-pub fn write(survey: Survey, broken: [Text]) -> Text {
+pub fn write(survey: Survey, broken: [Thruster]) -> Text {
   sections = [
     verdict_section(survey) + broken_line(broken),
     balance_section(survey.ship.balance),

@@ -113,6 +113,13 @@ pub spec fn Thruster.works(self, broken: [Text]) -> Bool {
   every name in broken { not is_same_name(@name, name) }
 }
 
+// Returns the thrusters that these names stand for, once each and in the ship's own order.
+pub fn Ship.thrusters_called(self, names: [Text]) -> List<Thruster> {
+  claim result == @thrusters.filter(thruster => not thruster.works(names))
+
+  @thrusters.filter(thruster => names.any(name => thruster.is_called(name)))
+}
+
 // Returns the same ship with only its working thrusters.
 pub fn Ship.without(self, broken: [Text]) -> Ship {
   claim succeeds == every name in broken { @has_thruster(name) }
