@@ -2,13 +2,18 @@
 
 ## Open questions about the spec
 - **Is "unwanted turning" a torque, or the motion that follows?** It's taken as torque about the
-  balance point. A ship whose weight is lopsided can still wobble under a pure torque, but that
-  depends on the parts' shapes, which she doesn't list.
+  balance point. A lopsided ship can still wobble under a pure torque, and by a lot: if the parts of
+  examples/scout.ship are taken as points, its pure yaw starts it rolling as fast as it yaws. The
+  alternative is to cancel that too, by treating parts as points or asking for their shapes.
 - **Which mix, when many are pure?** The strongest. Among equally strong ones, one with the least
   total throttle, so that no thrusters fire just to cancel each other. If they tie on that too, it
   can be any of them, but the same file always gets the same one.
 - **When can't she afford to lose a thruster?** When losing it alone makes a possible maneuver
-  impossible. A maneuver that only gets weaker doesn't count.
+  impossible. A maneuver that only gets weaker doesn't count, so an engine of 1,000 isn't listed if
+  it has a spare of 1. The alternative is to list a loss of more than some share of the strength.
+- **Do invisible characters count in a name?** Yes, so `main` with a pasted zero-width space is a
+  different thruster from `main`, though they look alike, and `--broken main` leaves it firing.
+  The alternative is to ignore or refuse such characters, which emoji and some languages use.
 - **Which thrusters are "working"?** All that she lists, except those that she names as broken.
 - **Are masses whole numbers too?** Yes, like the coordinates. She can pick a smaller unit.
 
@@ -30,6 +35,7 @@
 - Two thrusters can't share a name, even in different capitals. Parts can.
 - A thruster's name can't hold a control character.
 - `--broken` can be repeated, ignores capitals, and refuses a name that the ship doesn't have.
+- A name that starts with a dash has to be joined to the option, as in `--broken=-x`.
 - With `--broken`, the whole report is about the thrusters that still work. It lists the broken
   ones once each, as the file spells and orders them.
 - `-` in place of the file reads standard input.

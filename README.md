@@ -9,7 +9,8 @@ afford to lose.
     tmp/main examples/scout.ship --broken brake   # the same ship, once its brake has failed
 
 It exits with 0 if the ship can do all twelve maneuvers, 1 if it can't, 2 for a mistake in the file
-or the command, and 3 if the report couldn't be written.
+or the command, and 3 if the report couldn't be written. A pipe that closes early, as with `| head`,
+ends it quietly with 141.
 
 ## Describing your ship
 Write a line for each part and each thruster, as in examples/tug.ship:
@@ -22,7 +23,7 @@ Write a line for each part and each thruster, as in examples/tug.ship:
 - The three numbers are x (forward), y (left) and z (up), measured from any point that you like.
 - `push` is the force on the ship at full power, so the flame points the other way.
 - Every number is whole, and can be any size. For halves, measure in a smaller unit.
-- A name is one word. Thrusters weigh nothing, so list a heavy one as a part too.
+- A name is one word, with no #. Thrusters weigh nothing, so list a heavy one as a part too.
 
 The tug's dish makes it lopsided, so `tmp/main examples/tug.ship` eases off one engine:
 
@@ -73,13 +74,14 @@ If the search ever proposed a wrong answer, the program would stop and print no 
   all twelve maneuvers are possible and 1 when they aren't. If it can't, the code is 3. A file or a
   name that's refused gets 2, and no report.
 
-**Where the proofs stop.** They say nothing about a run that crashes or never ends. They take the
-libraries' word for where a line's words begin and end, what number a word spells and which names
-are the same. They end at the text in each row's cells, and pick up again at the finished report.
+**Where the proofs stop.** They say nothing about a run that crashes, never ends or is ended by a
+closed pipe. They take the libraries' word for where a line's words begin and end, what number a
+word spells and which names are the same. They cover the verdict, the balance point's line and each
+row, but not that these all get into the printed report.
 
 **Only tested:**
-- Putting the rows in columns under their headings, joining the names of the maneuvers at stake,
-  and the line that lists the broken thrusters.
+- Putting the report together, with every line in its place and every row under its heading.
+- Joining the names of the maneuvers at stake, and of the broken thrusters.
 - That the search always ends with an answer that passes the checks, that a tie goes to the least
   total throttle, and that fractions are in their lowest terms.
 - That 4,000 thrusters take seconds, in several layouts and orders.
