@@ -1,21 +1,7 @@
 # Notes
 
 ## Open questions about the spec
-- **Is "unwanted turning" a torque, or the motion that follows?** It's taken as torque about the
-  balance point. A lopsided ship can still wobble under a pure torque, and by a lot: if the parts of
-  examples/scout.ship are taken as points, its pure yaw starts it rolling as fast as it yaws. The
-  alternative is to cancel that too, by treating parts as points or asking for their shapes.
-- **Which mix, when many are pure?** The strongest. Among equally strong ones, one with the least
-  total throttle, so that no thrusters fire just to cancel each other. If they tie on that too, it
-  can be any of them, but the same file always gets the same one.
-- **When can't she afford to lose a thruster?** When losing it alone makes a possible maneuver
-  impossible. A maneuver that only gets weaker doesn't count, so an engine of 1,000 isn't listed if
-  it has a spare of 1. The alternative is to list a loss of more than some share of the strength.
-- **Do invisible characters count in a name?** Yes, so `main` with a pasted zero-width space is a
-  different thruster from `main`, though they look alike, and `--broken main` leaves it firing.
-  The alternative is to ignore or refuse such characters, which emoji and some languages use.
-- **Which thrusters are "working"?** All that she lists, except those that she names as broken.
-- **Are masses whole numbers too?** Yes, like the coordinates. She can pick a smaller unit.
+None.
 
 ## Rules that must always hold
 1. No throttle is ever negative or above full power.
@@ -25,12 +11,22 @@
 4. The balance point is exactly where my parts balance, and turning is measured around it.
 5. A thruster is listed as one that I can't afford to lose exactly when losing it costs a maneuver.
 6. A line that can't be understood is pointed out to me, and is never skipped or guessed at.
+7. If I add the suggested lines to my file and run it with the same broken thrusters, it's accepted,
+   and I get exactly the maneuvers and strengths that I was promised.
+8. A maneuver is "still missing" only when even all my choices together couldn't produce it.
+9. Every suggested thruster is one of my choices, and is needed.
 
 ## Other rules
+- Pure is about force, and torque around the balance point, and not about the motion that follows.
+- The mix is the strongest pure one, and then one with the least total throttle. If mixes tie on
+  both, it can be any of them, but the same file always gets the same one.
+- Losing a thruster counts only if a maneuver goes, and not if it just gets weaker.
+- A working thruster is one that isn't named as broken.
+- Invisible characters count in a name, so `main` with a zero-width space isn't `main`.
 - Only the first mistake in a file is reported, and then there's no report.
 - A line ends with LF or CR LF. Any other line break in a comment, such as a lone CR, is a mistake
   if text follows it, since that text would look like a line of its own.
-- A mass can be zero but not negative, and the whole ship has to weigh something.
+- A mass is whole. It can be zero but not negative, and the whole ship has to weigh something.
 - A thruster with no push is allowed, and never fires.
 - Two thrusters can't share a name, even in different capitals. Parts can.
 - A thruster's name can't hold a control character.
@@ -39,3 +35,14 @@
 - With `--broken`, the whole report is about the thrusters that still work. It lists the broken
   ones once each, as the file spells and orders them.
 - `-` in place of the file reads standard input.
+- A spot's directions are in small letters, in any order, and may repeat. `push` with none after it
+  is a mistake.
+- `--suggest PUSH` takes a whole number above zero, written as in the file and of any size.
+- The limit of 50 places also counts her thrusters' places when they stand in for spots, and holds
+  even if the ship needs nothing. Without `--suggest` there's no limit.
+- A plan gains all that every choice together would, with the fewest thrusters if three or fewer can
+  do it, and otherwise with none to spare. No swap of one thruster strengthens its weakest gain.
+- Suggested thrusters go in the order of the lines that first offer them, and within a line in the
+  order forward, back, left, right, up, down.
+- They're named new-1, new-2 and so on, skipping the file's thrusters' names, broken or not, in any
+  capitals.
