@@ -4,6 +4,7 @@ import system
 import unicode
 import ./balance { Part }
 import ./ships { Thruster, is_same_name }
+import ./spots { Direction, Spot }
 import ./vectors { Vector }
 
 // The words before any comment.
@@ -37,9 +38,25 @@ pub spec fn thruster_from(words: [Str]) -> Thruster? {
   }
 }
 
+// spot at X Y Z, or spot at X Y Z push DIRECTION...
+pub spec fn spot_from(words: [Str]) -> Spot? {
+  if words.size < 5 or words[0] != "spot" or words[1] != "at" { return none }
+  place = try vector_in(words[2], words[3], words[4])
+  if words.size == 5 { return Spot { place, directions: Direction.all } }
+  if words.size == 6 or words[5] != "push" { return none }
+  Spot { place, directions: try directions_in(words[6..]) }
+}
+
+pub spec fn directions_in(words: [Str]) -> List<Direction>? {
+  if any word in words { Direction.from_name(word) is none } { return none }
+  Direction.all.filter(direction => words.has(direction.name))
+}
+
 pub spec fn part_on(line: [u8]) -> Part? { part_from(words_in(try line.utf8())) }
 
 pub spec fn thruster_on(line: [u8]) -> Thruster? { thruster_from(words_in(try line.utf8())) }
+
+pub spec fn spot_on(line: [u8]) -> Spot? { spot_from(words_in(try line.utf8())) }
 
 pub spec fn parts_in(lines: [[u8]]) -> List<Part> {
   line = lines.last() else return []
@@ -53,12 +70,18 @@ pub spec fn thrusters_in(lines: [[u8]]) -> List<Thruster> {
   if thruster_on(line) is some(thruster) { earlier + [thruster] } else { earlier }
 }
 
+pub spec fn spots_in(lines: [[u8]]) -> List<Spot> {
+  line = lines.last() else return []
+  earlier = spots_in(lines[..lines.size - 1])
+  if spot_on(line) is some(spot) { earlier + [spot] } else { earlier }
+}
+
 pub spec fn has_break_in_comment(text: Str) -> Bool {
   unicode.trim(text).cut('#').1 is some(comment)
     and any c in comment.chars { Int(c) is 0x0b..=0x0d | 0x85 | 0x2028 | 0x2029 }
 }
 
-// True if a line is blank, a part, or a thruster whose name isn't among the earlier ones.
+// True if a line is blank, a part, a spot, or a thruster whose name isn't among the earlier ones.
 pub spec fn is_valid(line: [u8], earlier: [Thruster]) -> Bool {
   text = line.utf8() else return false
   if has_break_in_comment(text) { return false }
@@ -66,7 +89,7 @@ pub spec fn is_valid(line: [u8], earlier: [Thruster]) -> Bool {
     return every other in earlier { not is_same_name(other.name, thruster.name) }
   }
 
-  words_in(text).is_empty() or part_on(line) is not none
+  words_in(text).is_empty() or part_on(line) is not none or spot_on(line) is not none
 }
 
 pub spec fn are_valid(lines: [[u8]]) -> Bool {

@@ -52,6 +52,13 @@ test "prints the report for a file or for standard input" with scenarios {
   })
 }
 
+test "spots change nothing in the report" with scenarios {
+  with_tool(() => {
+    expect run_command("-", input: "{probe}\nspot at 3 0 0\nspot at 0 2 0 push up down\n")
+      == CommandResult { exit_code: 1, stdout: probe_report }
+  })
+}
+
 // It balances at x = 1/3. The nose's push of 3 is canceled by the tail at 3/7 of its 7, and they're
 // 5 apart, for a torque of 15. The wing tips are 4 apart and can both push with 1, for 4.
 const spinner = """

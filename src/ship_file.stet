@@ -4,10 +4,12 @@ import system
 import unicode
 import ./balance { Part, total_mass }
 import ./file_format {
-  are_valid, has_break_in_comment, have_different_names, is_aboard, is_valid, number_in, part_from,
-  part_on, parts_in, thruster_from, thruster_on, thrusters_in, vector_in,
+  are_valid, directions_in, has_break_in_comment, have_different_names, is_aboard, is_valid,
+  number_in, part_from, part_on, parts_in, spot_from, spot_on, spots_in, thruster_from, thruster_on,
+  thrusters_in, vector_in,
 }
 import ./ships { Ship, Thruster }
+import ./spots { Direction, Spot }
 import ./vectors { Vector }
 
 pub type Mistake =
@@ -16,6 +18,8 @@ pub type Mistake =
   | unknown_line(Text)
   | bad_part
   | bad_thruster
+  | bad_spot
+  | not_a_direction(Text)
   | not_whole(Text)
   | negative_mass
   | unprintable_name
@@ -28,10 +32,13 @@ fn Mistake.message(self) -> Text {
     :not_utf8 => "this isn't UTF-8 text"
     :break_in_comment =>
       "an unusual line break in this comment hides what follows, so use LF or CR LF line endings"
-    :unknown_line(word) => "a line starts with part or thruster, but this one starts with {word}"
+    :unknown_line(word) =>
+      "a line starts with part, thruster or spot, but this one starts with {word}"
     :bad_part => "write a part like this, with a one-word name: part hull mass 40 at 0 0 0"
     :bad_thruster =>
       "write a thruster like this, with a one-word name: thruster main at -5 0 0 push 9 0 0"
+    :bad_spot => "write a spot like this: spot at 2 1 0, or like this: spot at 2 1 0 push up down"
+    :not_a_direction(word) => "{word} isn't forward, back, left, right, up or down"
     :not_whole(word) => "{word} isn't a whole number"
     :negative_mass => "a mass can't be negative"
     :unprintable_name => "this name has a character that can't be printed"
@@ -76,6 +83,29 @@ fn parse_thruster(words: [Str]) -> Thruster {
   Thruster { name, place: parse_vector(x, y, z), push: parse_vector(push_x, push_y, push_z) }
 }
 
+fn parse_directions(words: [Str]) -> List<Direction> {
+  claim if succeeds { directions_in(words) == result } else { directions_in(words) is none }
+
+  for word in words {
+    if Direction.from_name(word) is none { fail Mistake.not_a_direction(word) }
+  }
+
+  Direction.all.filter(direction => words.has(direction.name))
+}
+
+fn parse_spot(words: [Str]) -> Spot {
+  claim if succeeds { spot_from(words) == result } else { spot_from(words) is none }
+
+  match words {
+    ["spot", "at", x, y, z] => Spot { place: parse_vector(x, y, z), directions: Direction.all }
+    ["spot", "at", x, y, z, "push", _, ..] => Spot {
+      place: parse_vector(x, y, z),
+      directions: parse_directions(words[6..]),
+    }
+    else => fail Mistake.bad_spot
+  }
+}
+
 fn is_line_break(c: Char) -> Bool {
   c is '\r' | '\u{b}' | '\u{c}' | '\u{85}' | '\u{2028}' | '\u{2029}'
 }
@@ -90,7 +120,12 @@ fn comment_hides_a_line(line: Str) -> Bool {
 }
 
 // What the lines so far have listed.
-type Draft { parts: List<Part> = [], thrusters: List<Thruster> = [], names: Set<Text> = Set() }
+type Draft {
+  parts: List<Part> = [],
+  thrusters: List<Thruster> = [],
+  spots: List<Spot> = [],
+  names: Set<Text> = Set(),
+}
   claim every thruster in @thrusters { @names.has(unicode.name_key(thruster.name)) }
   claim every key in @names {
     any thruster in @thrusters { unicode.name_key(thruster.name) == key }
@@ -111,6 +146,10 @@ fn Draft.add_line(edit self, line: [u8]) {
       }
   }
 
+  claim if succeeds {
+    @spots == if spot_on(line) is some(spot) { old @spots + [spot] } else { old @spots }
+  }
+
   text = line.utf8() else fail Mistake.not_utf8
   if comment_hides_a_line(text) { fail Mistake.break_in_comment }
   (before_comment, _) = text.cut('#')
@@ -126,6 +165,7 @@ fn Draft.add_line(edit self, line: [u8]) {
 
       @thrusters.push(thruster)
     }
+    ["spot", ..] => @spots.push(parse_spot(words))
     [word, ..] => fail Mistake.unknown_line(word)
   }
 }
@@ -140,10 +180,12 @@ pub fn lines_in(input: [u8]) -> List<[u8]> {
 pub fn parse(input: [u8]) -> Ship {
   spec lines = lines_in(input)
 
-  // Every line is blank, a part or a thruster, and the ship has just what they list, in order.
+  // Every line is blank, a part, a thruster or a spot, and the ship has just those, in order.
   claim succeeds == (are_valid(lines) and total_mass(parts_in(lines)) > 0)
   claim if succeeds {
-    result.parts == parts_in(lines) and result.thrusters == thrusters_in(lines)
+    result.parts == parts_in(lines)
+      and result.thrusters == thrusters_in(lines)
+      and result.spots == spots_in(lines)
   }
 
   // Otherwise the complaint is about the first bad line, or there's none and the ship has no mass.
@@ -164,11 +206,12 @@ pub fn parse(input: [u8]) -> Ship {
     invariant are_valid(lines[..index])
     invariant draft.parts == parts_in(lines[..index])
     invariant draft.thrusters == thrusters_in(lines[..index])
+    invariant draft.spots == spots_in(lines[..index])
     invariant every earlier in lines[..index] { is_aboard(earlier, draft.thrusters) }
     invariant have_different_names(draft.thrusters)
 
     draft.add_line(line) catch mistake { fail Problem.on_line(index + 1, mistake) }
   }
 
-  Ship.of(draft.parts, draft.thrusters) else fail Problem.weightless
+  Ship.of(draft.parts, draft.thrusters, draft.spots) else fail Problem.weightless
 }

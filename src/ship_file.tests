@@ -43,6 +43,22 @@ test "each kind of mistake is blamed on its line" {
   expect mistake_in("thruster MAIN at 1 0 0 push 1 0 0") == :repeated_name("MAIN")
 }
 
+test "a spot allows all six directions, or just those that it names" {
+  expect parse("spot at 2 1 0\n{hull}spot at -3 5 0 push down up down # not left").spots == [
+    Spot { place: Vector.of(2, 1, 0), directions: [:forward, :back, :left, :right, :up, :down] },
+    Spot { place: Vector.of(-3, 5, 0), directions: [:up, :down] },
+  ]
+}
+
+test "a bad spot is blamed on its line" {
+  rest = each("", "at 1 2", "at 1 2 3 4", "nose at 1 2 3", "at 1 2 3 up", "at 1 2 3 push # up")
+  expect mistake_in("spot {rest}") == :bad_spot
+  expect mistake_in("spot at 1 2.5 3") == :not_whole("2.5")
+  expect mistake_in("spot at 1 2 3 push 0 0 1") == :not_a_direction("0")
+  expect mistake_in("spot at 1 2 3 push up Down") == :not_a_direction("Down")
+  expect mistake_in("spot at 1 2 3 push up push down") == :not_a_direction("push")
+}
+
 test "a weightless part and a thruster with no push are allowed" {
   expect mistake_in("part sticker mass 0 at 9 9 9") is none
   expect mistake_in("thruster dummy at 1 0 0 push 0 0 0") is none
@@ -89,9 +105,12 @@ test "each complaint says what's wrong" {
   expect complaint_about([0xff]) == "line 3: this isn't UTF-8 text"
   expect complaint_about("#\rpart").starts_with("line 3: an unusual line break in this comment")
   expect complaint_about("Thruster")
-    == "line 3: a line starts with part or thruster, but this one starts with Thruster"
+    == "line 3: a line starts with part, thruster or spot, but this one starts with Thruster"
   expect complaint_about("part").starts_with("line 3: write a part like this")
   expect complaint_about("thruster").starts_with("line 3: write a thruster like this")
+  expect complaint_about("spot").starts_with("line 3: write a spot like this")
+  expect complaint_about("spot at 0 2 0 push sideways")
+    == "line 3: sideways isn't forward, back, left, right, up or down"
   expect complaint_about("part p mass -1 at 0 0 0") == "line 3: a mass can't be negative"
   expect complaint_about("thruster \u{7} at 0 0 0 push 1 0 0")
     == "line 3: this name has a character that can't be printed"

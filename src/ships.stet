@@ -2,6 +2,7 @@
 import big { Integer }
 import unicode
 import ./balance { Balance, Part, total_mass }
+import ./spots { Spot }
 import ./vectors { Axis, Vector }
 
 // `push` is the force on the ship at full power, so the flame points the other way.
@@ -73,6 +74,7 @@ fn effect_of(balance: Balance, thruster: Thruster) -> Effect {
 pub type Ship {
   pub readonly parts: List<Part>,
   pub readonly thrusters: List<Thruster>,
+  pub readonly spots: List<Spot>,
   pub readonly balance: Balance,
   pub readonly effects: List<Effect>,  // one for each thruster
 }
@@ -85,13 +87,19 @@ pub type Ship {
   }
 
 // Returns none if the parts weigh nothing.
-pub fn Ship.of(take parts: List<Part>, take thrusters: List<Thruster>) -> Ship? {
+pub fn Ship.of(
+  take parts: List<Part>,
+  take thrusters: List<Thruster>,
+  take spots: List<Spot> = [],
+) -> Ship? {
   claim (result is not none) == (total_mass(old parts) > 0)
-  claim if result is some(ship) { ship.parts == old parts and ship.thrusters == old thrusters }
+  claim if result is some(ship) {
+    ship.parts == old parts and ship.thrusters == old thrusters and ship.spots == old spots
+  }
 
   balance = try Balance.of(parts)
   effects = thrusters.map(thruster => effect_of(balance, thruster))
-  Ship { parts, thrusters, balance, effects }
+  Ship { parts, thrusters, spots, balance, effects }
 }
 
 // Two names are the same if they differ only in capitals, or in how an accent was typed.
@@ -151,5 +159,5 @@ pub fn Ship.without(self, broken: [Text]) -> Ship {
     if not broken.any(name => thruster.is_called(name)) { working.push(thruster) }
   }
 
-  Ship.of(@parts, working) else panic("the parts still have their mass")
+  Ship.of(@parts, working, @spots) else panic("the parts still have their mass")
 }
