@@ -1,0 +1,82 @@
+// The new thrusters that she could add.
+import big { Integer }
+import unicode
+import ./ships { Ship, Thruster }
+import ./spots { Direction, Spot }
+import ./vectors { Vector }
+
+pub const max_places = 50  // This limit comes from the owner.
+
+pub data Choice { place: Vector, direction: Direction }
+
+pub type TooManyPlaces {}
+
+// True if her file allows this choice. `design` still has its broken thrusters.
+pub spec fn is_offered(choice: Choice, design: Ship) -> Bool {
+  if design.spots.is_empty() {
+    any thruster in design.thrusters { thruster.place == choice.place }
+  } else {
+    any spot in design.spots {
+      spot.place == choice.place and spot.directions.has(choice.direction)
+    }
+  }
+}
+
+fn spots_on(design: Ship) -> List<Spot> {
+  if not design.spots.is_empty() { return design.spots }
+  design.thrusters.map(thruster => Spot { place: thruster.place, directions: Direction.all })
+}
+
+// Returns each of her choices once, in the order in which the file first offers them.
+pub fn offered_by(design: Ship) -> List<Choice> {
+  claim if succeeds {
+    every choice: Choice { result.has(choice) == is_offered(choice, design) }
+  }
+
+  var places = List<Vector>(), choices = List<Choice>()
+  for spot in spots_on(design) {
+    places.push_unique(spot.place)
+    if places.size > max_places { fail TooManyPlaces {} }
+    for direction in spot.directions {
+      choices.push_unique(Choice { place: spot.place, direction })
+    }
+  }
+
+  choices
+}
+
+// True if the thruster is at this choice's place, and pushes its way with this force.
+pub spec fn Choice.is_taken_by(self, thruster: Thruster, push: Int) -> Bool {
+  force = (thruster.push.value(:x), thruster.push.value(:y), thruster.push.value(:z))
+  thruster.place == @place
+    and force == match @direction {
+      :forward => (push, 0, 0)
+      :back => (-push, 0, 0)
+      :left => (0, push, 0)
+      :right => (0, -push, 0)
+      :up => (0, 0, push)
+      :down => (0, 0, -push)
+    }
+}
+
+pub fn Choice.thruster(self, name: Str, push: Integer) -> Thruster {
+  claim result.name == name and @is_taken_by(result, push.value())
+
+  Thruster { name, place: @place, push: @direction.unit().times(push) }
+}
+
+// Returns new-1, new-2 and so on, skipping the names that her file has already.
+pub fn new_names(design: Ship, count: Size) -> List<Text> {
+  claim result.size == count
+  claim every name in result { not design.has_thruster(name) }
+
+  var taken = Set.of(design.thrusters.map(thruster => unicode.name_key(thruster.name)))
+  var names = List<Text>(), number = 0
+  while names.size < count {
+    number += 1
+    name = "new-{number}"
+    if taken.add(unicode.name_key(name)) { names.push(name) }
+  }
+
+  names
+}
