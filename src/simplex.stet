@@ -13,7 +13,7 @@ import random
 import ./ceilings { Weights }
 import ./fractions { divide_exactly }
 import ./maneuvers { Maneuver }
-import ./ships { Effect, Motion, Ship }
+import ./ships { Effect, Motion }
 import ./vectors { Vector }
 
 // Throttles, as in a Mix, and the weights that should show that no mix is stronger.
@@ -57,15 +57,15 @@ fn Turns.turn_of(self, thruster: Int) -> Int { (@places[thruster] - @first).floo
 
 fn Turns.start_after(edit self, thruster: Int) { @first = @places[thruster] + 1 }
 
-fn Search.new(ship: Ship, maneuver: Maneuver) -> Search {
+fn Search.new(effects: [Effect], maneuver: Maneuver) -> Search {
   Search {
     maneuver,
-    effects: ship.effects,
-    settings: List.filled(ship.effects.size, Setting.off),
+    effects,
+    settings: List.filled(effects.size, Setting.off),
     rows: Motion.all.map(motion => Row { weights: only(motion) }),
     scale: Integer.from_int(1),
     at_full: Effect { force: Vector.of(0, 0, 0), turning: Vector.of(0, 0, 0) },
-    turns: Turns(ship.effects.size),
+    turns: Turns(effects.size),
   }
 }
 
@@ -195,8 +195,8 @@ fn Search.proposal(self) -> Proposal {
 
 // Proposes the first pure mix that it comes to, which fires one thruster and at most five trimmers.
 // If there's none without the lost thruster, every throttle is off.
-pub fn first_found(ship: Ship, maneuver: Maneuver, lost: Int?) -> Proposal {
-  var search = Search(ship, maneuver)
+pub fn first_found(effects: [Effect], maneuver: Maneuver, lost: Int?) -> Proposal {
+  var search = Search(effects, maneuver)
   if lost is some(thruster) { search.set(thruster, :lost) }
   while search.next_to_move() is some(thruster) {
     if search.move(thruster) { break }
@@ -206,8 +206,8 @@ pub fn first_found(ship: Ship, maneuver: Maneuver, lost: Int?) -> Proposal {
 }
 
 // Proposes the strongest pure mix. If there's none, every throttle is off.
-pub fn strongest(ship: Ship, maneuver: Maneuver) -> Proposal {
-  var search = Search(ship, maneuver)
+pub fn strongest(effects: [Effect], maneuver: Maneuver) -> Proposal {
+  var search = Search(effects, maneuver)
   while search.next_to_move() is some(thruster) {
     // The turns stay as they are until a move gets somewhere. That's Bland's rule, without which
     // the search could go round in circles forever.

@@ -25,7 +25,7 @@ pub fn solve(ship: Ship, maneuver: Maneuver) -> Mix? {
 
   claim (result is none) == is_impossible(ship, maneuver, none)
 
-  proposal = simplex.strongest(ship, maneuver)
+  proposal = simplex.strongest(ship.effects, maneuver)
   mix = try checked(proposal, ship, maneuver, none)
   if not proposal.weights.show_strongest(mix, ship, maneuver) { panic("the search stopped early") }
   mix
@@ -35,7 +35,7 @@ fn any_mix(ship: Ship, maneuver: Maneuver, lost: Int?) -> Mix? {
   claim if result is some(mix) { mix.is_pure(ship, maneuver) and does_without(mix, lost) }
   claim (result is none) == is_impossible(ship, maneuver, lost)
 
-  checked(simplex.first_found(ship, maneuver, lost), ship, maneuver, lost)
+  checked(simplex.first_found(ship.effects, maneuver, lost), ship, maneuver, lost)
 }
 
 // True if the ship can do the maneuver, but couldn't without this thruster.

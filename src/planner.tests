@@ -1,0 +1,79 @@
+// These tests judge each plan by trying all of its rivals with the solver, whose answers are
+// checked.
+import big { Integer }
+import random
+import ./choices { Choice }
+import ./model { bristling_design, random_design }
+import ./ship_file
+import ./ships { Thruster }
+import ./solver { solve }
+import ./spots { Direction }
+import ./vectors { Vector }
+
+type Puzzle { ship: Ship, offered: List<Thruster> }
+
+// Returns a small ship, or one in three times a crooked one, and up to `most` choices for it.
+fn random_puzzle(seed: Int, most: Int) -> Puzzle {
+  var rng = random.new(u64(seed)), offered = List<Choice>()
+  var design = if seed % 3 == 0 { bristling_design(u64(seed)) } else { random_design(u64(seed)) }
+  design.thrusters.truncate(rng.below(9))
+  for _ in 0..most {
+    place = Vector.of(rng.below(5) - 2, rng.below(3) - 1, rng.below(2))
+    offered.push_unique(Choice { place, direction: Direction.all[rng.below(6)] })
+  }
+
+  push = Integer.from_int(1 + rng.below(5))
+  Puzzle {
+    ship: ship_file.parse(design.file()),
+    offered: offered.map(choice => choice.thruster("new", push)),
+  }
+}
+
+fn Puzzle.fitted(self, plan: [Int]) -> Ship {
+  Ship.of(@ship.parts, @ship.thrusters + plan.map(choice => @offered[choice]))
+    else panic("it has mass")
+}
+
+fn Puzzle.everything(self) -> List<Int> { List.filled_by(@offered.size, choice => choice) }
+
+fn Puzzle.goals(self) -> List<Maneuver> {
+  loaded = @fitted(@everything())
+  Maneuver.all.filter(goal => solve(@ship, goal) is none and solve(loaded, goal) is not none)
+}
+
+fn Puzzle.plan(self) -> List<Int> {
+  propose(@ship, @fitted(@everything()).effects[@ship.effects.size..], @goals())
+}
+
+fn Puzzle.reaches(self, plan: [Int], goals: [Maneuver]) -> Bool {
+  fitted = @fitted(plan)
+  goals.all(goal => solve(fitted, goal) is not none)
+}
+
+// Returns every plan of this size.
+fn subsets(count: Int, size: Int) -> List<List<Int>> {
+  if size == 0 { return [[]] }
+  if count == 0 { return [] }
+  subsets(count - 1, size) + subsets(count - 1, size - 1).map(plan => plan + [count - 1])
+}
+
+test "a plan reaches the goals with the fewest choices, or with more than three and none spare" {
+  set_time_limit(120s)
+  var by_size = List.filled(5, 0)
+  for seed in 0..200 {
+    puzzle = random_puzzle(seed, 3 + seed % 10)
+    (goals, plan) = (puzzle.goals(), puzzle.plan())
+    expect plan.is_sorted() and puzzle.reaches(plan, goals)
+    for at in 0..plan.size {
+      expect not puzzle.reaches(plan[..at] + plan[at + 1..], goals)
+    }
+
+    for size in 0..min(plan.size, 4) {
+      expect not subsets(puzzle.offered.size, size).any(rival => puzzle.reaches(rival, goals))
+    }
+
+    by_size[min(plan.size, 4)] += 1
+  }
+
+  expect by_size.all(count => count >= 10)
+}
