@@ -22,6 +22,10 @@ pub fn Fraction.new(top: Integer, bottom: Integer) -> Fraction {
   Fraction { numerator: divide_exactly(top, common), denominator }
 }
 
+pub fn Fraction.is_above(self, other: Fraction) -> Bool {
+  @numerator.mul(other.denominator).compare(other.numerator.mul(@denominator)) > 0
+}
+
 proof fn factors_are_positive(a: Int, b: Int) {
   require b >= 0, a * b > 0
   claim a > 0 and b > 0

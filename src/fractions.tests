@@ -14,6 +14,11 @@ test "a common factor makes no difference" (top: i16, bottom: u8, factor: u8) {
   expect ratio(top * scale, (Int(bottom) + 1) * scale) == ratio(top, Int(bottom) + 1)
 }
 
+test "fractions are compared exactly" {
+  expect ratio(1, 3).is_above(ratio(333, 1000)) and not ratio(333, 1000).is_above(ratio(1, 3))
+  expect not ratio(2, 6).is_above(ratio(1, 3))
+}
+
 test "a rounded number is marked" {
   expect ratio(20, 1).roughly() == "20"
   expect ratio(1, 10).roughly() == "0.1"

@@ -2,7 +2,9 @@
 //
 // There are millions of plans, so few of them can be solved. But the weights that come from solving
 // one plan put a ceiling on every other, and the search keeps them to rule out plans at a glance.
-import ./ceilings { Weights }
+import big { Integer }
+import random
+import ./fractions { Fraction }
 import ./maneuvers { Maneuver }
 import ./ships { Effect, Ship }
 import ./simplex
@@ -13,9 +15,28 @@ const max_fewest = 3
 // A plan can't reach the goals without one of the choices that help here.
 type Need { helps: List<Bool> }
 
-type Planner { ship: read Ship, choices: [Effect], goals: List<Maneuver>, needs: List<Need> = [] }
+// No plan's weakest gain is above `base`, plus the extras of its choices, all divided by `divisor`.
+type Ceiling { base: Integer, extras: List<Integer>, divisor: Integer }
+
+type Planner {
+  ship: read Ship,
+  choices: [Effect],
+  goals: List<Maneuver>,
+  needs: List<Need> = [],
+  ceilings: List<Ceiling> = [],
+}
 
 fn Need.is_met_by(self, plan: [Int]) -> Bool { plan.any(choice => @helps[choice]) }
+
+fn Ceiling.total(self, plan: [Int]) -> Integer {
+  var total = @base
+  for choice in plan { total = total.add(@extras[choice]) }
+  total
+}
+
+fn Ceiling.is_above(self, plan: [Int], strength: Fraction) -> Bool {
+  @total(plan).mul(strength.denominator).compare(strength.numerator.mul(@divisor)) > 0
+}
 
 fn Planner.effects_with(self, plan: [Int]) -> List<Effect> {
   @ship.effects + plan.map(choice => @choices[choice])
@@ -59,18 +80,89 @@ fn Planner.trim(edit self, edit plan: List<Int>) {
   }
 }
 
-fn Planner.small_plan(edit self) -> List<Int> {
-  for room in 0..=max_fewest {
+// Returns a plan that reaches the goals. One that's larger than `max_fewest` may have some spare.
+fn Planner.first_plan(edit self) -> List<Int> {
+  for room in 1..=max_fewest {
     if @completed([], room) is some(plan) { return plan }
   }
 
-  var plan = @completed([], @choices.size) else panic("all the choices together reach the goals")
-  @trim(edit plan)
-  plan
+  @completed([], @choices.size) else panic("all the choices together reach the goals")
+}
+
+// Returns the goal's Strength with this plan, and keeps the ceiling that it reaches.
+fn Planner.strength(edit self, plan: [Int], goal: Maneuver) -> Fraction {
+  weights = simplex.strongest(@effects_with(plan), goal).weights
+  var base = Integer.from_int(0)
+  for effect in @ship.effects { base = base.add(at_least_zero(weights.score(effect))) }
+  extras = @choices.map(effect => at_least_zero(weights.score(effect)))
+  weight = weights.on(goal.motion).abs()
+  divisor = if goal.motion.is_spin { weight.mul(@ship.balance.mass) } else { weight }
+
+  ceiling = Ceiling { base, extras, divisor }
+  strength = Fraction(ceiling.total(plan), divisor)
+  @ceilings.push(ceiling)
+  strength
+}
+
+fn at_least_zero(take score: Integer) -> Integer {
+  if score.negative { Integer.from_int(0) } else { score }
+}
+
+// Returns the plan's weakest gain, or none if that's no stronger than `to_beat`.
+fn Planner.weakest_gain(edit self, plan: [Int], to_beat: Fraction) -> Fraction? {
+  if @needs.any(need => not need.is_met_by(plan)) { return none }
+  if @ceilings.find_last_where(ceiling => not ceiling.is_above(plan, to_beat)) is not none {
+    return none
+  }
+
+  var weakest: Fraction? = none
+  for at, goal in copy @goals {
+    strength = @strength(plan, goal)
+    if not strength.is_above(to_beat) {
+      @goals.swap(0, at)
+      return none
+    }
+
+    if weakest is some(least) and strength.is_above(least) { continue }
+    weakest = strength
+  }
+
+  weakest
+}
+
+// Tries each swap once, and keeps those that strengthen the weakest gain. Returns true if any did.
+fn Planner.strengthen(edit self, edit plan: List<Int>) -> Bool {
+  nothing = Fraction(Integer.from_int(0), Integer.from_int(1))
+  var weakest = @weakest_gain(plan, nothing) else panic("the plan reaches the goals")
+
+  // In her own order, each choice could be a little better than the last, and have to be solved.
+  var order = List.filled_by(@choices.size, choice => choice), rng = random.new(0)
+  rng.shuffle(edit order)
+
+  var has_changed = false
+  for at in 0..plan.size {
+    for choice in order {
+      if plan.has(choice) { continue }
+      swapped = plan[..at] + [choice] + plan[at + 1..]
+      weakest = @weakest_gain(swapped, weakest) else continue
+      plan[at] = choice
+      has_changed = true
+    }
+  }
+
+  has_changed
 }
 
 // Proposes a plan that makes the goals possible, as all the choices together have to.
 pub fn propose(ship: Ship, choices: [Effect], goals: List<Maneuver>) -> List<Int> {
+  if goals.is_empty() { return [] }
   var planner = Planner { ship, choices, goals }
-  planner.small_plan().sorted()
+  var plan = planner.first_plan()
+
+  // A swap can leave a choice spare, and dropping that can make another swap worthwhile. This ends,
+  // since each round makes the plan smaller, or else stronger.
+  loop {
+    planner.trim(edit plan)
+    if not planner.strengthen(edit plan) { return plan.sorted() }
+  }
 }

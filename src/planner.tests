@@ -3,6 +3,7 @@
 import big { Integer }
 import random
 import ./choices { Choice }
+import ./fractions { Fraction }
 import ./model { bristling_design, random_design }
 import ./ship_file
 import ./ships { Thruster }
@@ -76,4 +77,37 @@ test "a plan reaches the goals with the fewest choices, or with more than three 
   }
 
   expect by_size.all(count => count >= 10)
+}
+
+// Returns none if the plan misses a goal.
+fn Puzzle.weakest_gain(self, plan: [Int], goals: [Maneuver]) -> Fraction? {
+  fitted = @fitted(plan)
+  var strengths = List<Fraction>()
+  for goal in goals {
+    strengths.push((try solve(fitted, goal)).strength(fitted, goal))
+  }
+
+  strengths.sort_with((a, b) => b.is_above(a))
+  copy strengths[0]
+}
+
+test "no swap strengthens a plan's weakest gain" {
+  set_time_limit(120s)
+  var weaker = 0
+  for seed in 0..200 {
+    puzzle = random_puzzle(seed, 3 + seed % 25)
+    (goals, plan) = (puzzle.goals(), puzzle.plan())
+    if goals.is_empty() { continue }
+    ours = puzzle.weakest_gain(plan, goals) else panic("the plan misses a goal")
+    for at in 0..plan.size {
+      expect not puzzle.reaches(plan[..at] + plan[at + 1..], goals)
+      for choice in puzzle.everything().filter(choice => not plan.has(choice)) {
+        rival = puzzle.weakest_gain(plan[..at] + plan[at + 1..] + [choice], goals) else continue
+        expect not rival.is_above(ours)
+        if ours.is_above(rival) { weaker += 1 }
+      }
+    }
+  }
+
+  expect weaker > 300  // The random plans do have rivals.
 }
