@@ -161,3 +161,10 @@ pub fn Ship.without(self, broken: [Text]) -> Ship {
 
   Ship.of(@parts, working, @spots) else panic("the parts still have their mass")
 }
+
+// Returns the same ship with more thrusters.
+pub fn Ship.plus(self, added: [Thruster]) -> Ship {
+  claim result.parts == @parts and result.thrusters == @thrusters + added
+
+  Ship.of(@parts, @thrusters + added, @spots) else panic("the parts still have their mass")
+}

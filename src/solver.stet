@@ -102,6 +102,12 @@ pub spec fn can_do(ship: Ship, maneuver: Maneuver) -> Bool {
   not is_impossible(ship, maneuver, none)
 }
 
+pub fn is_possible(ship: Ship, maneuver: Maneuver) -> Bool {
+  claim result == can_do(ship, maneuver)
+
+  any_mix(ship, maneuver, none) is not none
+}
+
 pub spec fn can_do_all(ship: Ship) -> Bool {
   every maneuver: Maneuver { can_do(ship, maneuver) }
 }

@@ -1,0 +1,89 @@
+// Which thrusters to add. The planner proposes them, and they're only given out once they're
+// checked.
+import big { Integer }
+import ./choices { Choice, is_offered, new_names, offered_by }
+import ./file_format { have_different_names }
+import ./maneuvers { Maneuver }
+import ./planner
+import ./ships { Ship, Thruster }
+import ./solver { Survey, can_do, costs_a_maneuver, is_possible }
+
+pub type Plan {
+  pub readonly added: List<Thruster>,
+  pub readonly survey: Survey,  // of her working thrusters and then the added ones
+  pub readonly loaded: Ship,    // with every one of her choices added
+}
+
+// True if this is a plan for `ship`, which is her `design` without its broken thrusters.
+pub spec fn Plan.is_right(self, design: Ship, ship: Ship, push: Int) -> Bool {
+  @survey.ship.parts == ship.parts
+    and @survey.ship.thrusters == ship.thrusters + @added
+    and can_join(@added, design)
+    and are_her_choices(@added, design, push)
+    and are_needed(@survey.ship, ship.thrusters.size)
+    and has_every_choice(@loaded, design, ship, push)
+    and every maneuver: Maneuver {
+      can_do(@survey.ship, maneuver) or not can_do(@loaded, maneuver)
+    }
+}
+
+// True if her file could take these thrusters without repeating a name.
+spec fn can_join(added: [Thruster], design: Ship) -> Bool {
+  have_different_names(added) and every thruster in added { not design.has_thruster(thruster.name) }
+}
+
+spec fn are_her_choices(added: [Thruster], design: Ship, push: Int) -> Bool {
+  every thruster in added {
+    any choice: Choice {
+      is_offered(choice, design) and choice.is_taken_by(thruster, push)
+    }
+  }
+}
+
+// True if leaving out any one thruster from `first` on would cost a maneuver.
+spec fn are_needed(fitted: Ship, first: Int) -> Bool {
+  every thruster in first..fitted.thrusters.size { costs_a_maneuver(fitted, thruster) }
+}
+
+spec fn has_every_choice(loaded: Ship, design: Ship, ship: Ship, push: Int) -> Bool {
+  loaded.parts == ship.parts
+    and loaded.thrusters.starts_with(ship.thrusters)
+    and every choice: Choice {
+      if is_offered(choice, design) {
+        any thruster in loaded.thrusters[ship.thrusters.size..] {
+          choice.is_taken_by(thruster, push)
+        }
+      }
+    }
+}
+
+fn thrusters_for(chosen: [Choice], design: Ship, push: Integer) -> List<Thruster> {
+  claim result.size == chosen.size and can_join(result, design)
+  claim every at, choice in chosen { choice.is_taken_by(result[at], push.value()) }
+
+  names = new_names(design, chosen.size)
+  List.filled_by(chosen.size, at => chosen[at].thruster(names[at], push))
+}
+
+// `before` is the survey of her `design` without its broken thrusters.
+pub fn Plan.of(design: Ship, before: Survey, push: Integer) -> Plan {
+  claim if succeeds { result.is_right(design, before.ship, push.value()) }
+
+  ship = before.ship
+  offered = offered_by(design)
+  loaded = ship.plus(thrusters_for(offered, design, push))
+  goals = before.missing().filter(maneuver => is_possible(loaded, maneuver))
+  proposal = planner.propose(ship, loaded.effects[ship.effects.size..], goals)
+
+  added = thrusters_for(proposal.map(at => offered[at]), design, push)
+  survey = Survey.of(ship.plus(added))
+  if survey.missing().any(maneuver => is_possible(loaded, maneuver)) {
+    panic("the plan misses a maneuver")
+  }
+
+  for thruster in ship.thrusters.size..survey.ship.thrusters.size {
+    if survey.at_stake(thruster).is_empty() { panic("the plan has a thruster to spare") }
+  }
+
+  Plan { added, survey, loaded }
+}
