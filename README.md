@@ -7,6 +7,7 @@ afford to lose.
     stet build                                    # writes the program to tmp/main
     tmp/main examples/scout.ship                  # a ship that can do everything
     tmp/main examples/scout.ship --broken brake   # the same ship, once its brake has failed
+    tmp/main examples/tug.ship --suggest 5        # where to add thrusters that push with 5
 
 It exits with 0 if the ship can do all twelve maneuvers, 1 if it can't, 2 for a mistake in the file
 or the command, and 3 if the report couldn't be written. A pipe that closes early, as with `| head`,
@@ -35,6 +36,38 @@ A maneuver is a slide or a spin, either way along one axis. Its mix is *pure* if
 force, and no other turning (torque) around the balance point. The table has the strongest pure mix
 for each. Fly by the exact throttle, since a number with ~ or < is rounded. Pitch and yaw are named
 for where the nose goes, and a roll for the wing that dips.
+
+Pure is about force and torque, so a lopsided ship can still wobble: if its mass is spread unevenly
+around an axis, a pure torque about that axis can start it turning about another too.
+
+## Which thrusters to add
+`--suggest PUSH` works out where to stick new thrusters that each push with PUSH, a whole number
+above zero. Say where there's room with spot lines:
+
+    spot at 2 1 0                            # may push forward, back, left, right, up or down
+    spot at -3 5 0 push up down              # only these, to keep flames off the hull
+
+With no spot line, the place of each of your thrusters, broken ones too, is a spot with all six
+directions. `--suggest` takes up to 50 different places. The report and the exit code are still
+about the ship as it is, and two sections follow. These are for examples/tug.ship with `--suggest 5`:
+
+    Thrusters to add
+      thruster new-1 at 3 0 0 push -5 0 0
+
+    With them added
+      slide back   force 4
+      slide left   still missing
+      ...
+      yaw right    torque 5
+
+Paste the new lines into your file, and you get those maneuvers at those strengths.
+
+- A *choice* is one place with one allowed direction. The plan gains every maneuver that all of your
+  choices together would, so for one that's still missing, you need other spots.
+- If three thrusters or fewer can do that, it has the fewest that can. A larger plan has none that
+  could be left out, though a different plan may be smaller.
+- No swap of one of its thrusters for another choice gains the same maneuvers and makes the weakest
+  of them stronger. Forces and torques are compared as plain numbers.
 
 ## How sure is it?
 All of the arithmetic is exact.

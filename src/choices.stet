@@ -9,7 +9,11 @@ pub const max_places = 50  // This limit comes from the owner.
 
 pub data Choice { place: Vector, direction: Direction }
 
-pub type TooManyPlaces {}
+pub type TooManyPlaces { count: Int }
+
+pub fn TooManyPlaces.message(self) -> Text {
+  "there are {@count} different places to try, but the limit is {max_places}, so pick fewer with spot lines"
+}
 
 // True if her file allows this choice. `design` still has its broken thrusters.
 pub spec fn is_offered(choice: Choice, design: Ship) -> Bool {
@@ -22,6 +26,17 @@ pub spec fn is_offered(choice: Choice, design: Ship) -> Bool {
   }
 }
 
+// True if her file offers more different places than the limit.
+pub spec fn has_too_many_places(design: Ship) -> Bool {
+  places = if design.spots.is_empty() {
+    design.thrusters.map(thruster => thruster.place)
+  } else {
+    design.spots.map(spot => spot.place)
+  }
+
+  Set.of(places).size > 50
+}
+
 fn spots_on(design: Ship) -> List<Spot> {
   if not design.spots.is_empty() { return design.spots }
   design.thrusters.map(thruster => Spot { place: thruster.place, directions: Direction.all })
@@ -29,14 +44,17 @@ fn spots_on(design: Ship) -> List<Spot> {
 
 // Returns each of her choices once, in the order in which the file first offers them.
 pub fn offered_by(design: Ship) -> List<Choice> {
+  claim fails == has_too_many_places(design)
   claim if succeeds {
     every choice: Choice { result.has(choice) == is_offered(choice, design) }
   }
 
-  var places = List<Vector>(), choices = List<Choice>()
-  for spot in spots_on(design) {
-    places.push_unique(spot.place)
-    if places.size > max_places { fail TooManyPlaces {} }
+  spots = spots_on(design)
+  places = Set.of(spots.map(spot => spot.place))
+  if places.size > max_places { fail TooManyPlaces { count: places.size } }
+
+  var choices = List<Choice>()
+  for spot in spots {
     for direction in spot.directions {
       choices.push_unique(Choice { place: spot.place, direction })
     }

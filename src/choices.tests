@@ -25,13 +25,13 @@ test "her thrusters' places are spots only if the file has no spot line" {
 test "there can be 50 different places, however often they're offered" {
   spots = List.filled_by(200, at => "spot at {at % 50} 0 0\n").join("")
   expect offered_by(ship_file.parse("{hull}{spots}")).size == 300
-  expect offers("{spots}spot at 0 0 1 push up") fails TooManyPlaces {}
+  expect offers("{spots}spot at 0 0 1 push up") fails TooManyPlaces { count: 51 }
 
   thrusters = List.filled_by(200, at => "at {at % 50} 0 0 push 1 0 0")
   expect offered_by(ship_with(thrusters.map(line => line[..]))).size == 300
   expect offered_by(
     ship_with(thrusters.map(line => line[..]) + ["at 0 0 1 push 1 0 0"])
-  ) fails TooManyPlaces {}
+  ) fails TooManyPlaces { count: 51 }
 }
 
 test "a choice's thruster pushes the way that it's named" {

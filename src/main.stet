@@ -1,8 +1,11 @@
 // The command itself. Only this module reads or prints anything.
+import big { Integer }
 import cli
 import io
 import system
+import ./choices { has_too_many_places }
 import ./file_format { parts_in, thrusters_in }
+import ./plans { Plan }
 import ./report
 import ./ship_file
 import ./ships { Ship, Thruster }
@@ -14,12 +17,37 @@ import ./solver { Survey, can_do_all }
 //   part hull mass 40 at 0 0 0
 //   thruster main at -5 0 0 push 9 0 0
 // x is forward, y is left and z is up. The push is the force on the ship.
+//
+// --suggest puts new thrusters where yours are, unless FILE has lines that say where there's room:
+//   spot at 2 1 0
+//   spot at -3 5 0 push up down
+// The directions are forward, back, left, right, up and down. The first line allows all six.
 data Options {
   file: cli.FileOrDash,
   broken: List<Text>,  // see how the ship flies without this thruster
+  suggest: Push?,      // work out where to add thrusters that each push this hard
 }
 
-Options is cli.Cli { file as "FILE", broken as "-b --broken NAME" }
+Options is cli.Cli {
+  file as "FILE", broken as "-b --broken NAME", suggest as "--suggest PUSH"
+}
+
+// This isn't a plain Integer, since that would be limited to 5,000 digits.
+type Push { force: Integer }
+  claim @force.value() > 0
+
+Push is Shown {
+  fn text(self) -> Text { "{@force}" }
+}
+
+Push is FromText {
+  misfit = "has to be a whole number above zero"
+
+  fn read(text: Str) -> Push? {
+    force = try Integer.parse_decimal(text, system.no_limit)
+    if force.sign() > 0 { Push { force } } else { none }
+  }
+}
 
 table Outcome  | exit_code: u8 {
   steers       | 0
@@ -45,10 +73,24 @@ spec fn is_her_ship(ship: Ship, broken: [Thruster]) -> Bool {
   }
 }
 
+// True if there's a plan just when she asked for one, and it's right for her file and this ship.
+spec fn is_her_plan(plan: Plan?, ship: Ship) -> Bool {
+  any cli.read<Options>(_, _, _, _, _) returned options {
+    any ship_file.parse(_) returned design {
+      if options.suggest is some(push) {
+        plan is some(given) and given.is_right(design, ship, push.force.value())
+      } else {
+        plan is none
+      }
+    }
+  }
+}
+
 fn main() -> u8 {
   // The report is about her ship. It's all that is printed, and the exit code agrees with it.
-  claim before report.write(survey, broken) { is_her_ship(survey.ship, broken) }
-  claim every report.write(survey, _) returned text {
+  claim before report.write(survey, broken, _) { is_her_ship(survey.ship, broken) }
+  claim before report.write(survey, _, plan) { is_her_plan(plan, survey.ship) }
+  claim every report.write(survey, _, _) returned text {
     if io.with_stdout never failed {
       io.printed() == text.bytes and result == if can_do_all(survey.ship) { 0 } else { 1 }
     } else {
@@ -59,11 +101,14 @@ fn main() -> u8 {
   // It never gives up before it has tried to read her file.
   claim cli.read<Options> failed _ or io.reader_or_stdin failed _ or io.Reader.read_all called
 
-  // A good file and good names always get a report, and whatever gets none exits with 2.
+  // A good file and good names always get a report, unless she asks for a plan with too many
+  // places. Whatever gets none exits with 2.
   claim every cli.read<Options>(_, _, _, _, _) returned options {
     every io.Reader.read_all(_, _) returned input {
       if ship_file.parse(input) returns design {
-        (report.write called) == every name in options.broken { design.has_thruster(name) }
+        (report.write called)
+          == ((options.suggest is none or not has_too_many_places(design))
+            and every name in options.broken { design.has_thruster(name) })
       } else {
         report.write never called
       }
@@ -86,7 +131,14 @@ fn main() -> u8 {
 
   broken = design.thrusters_called(options.broken)
   survey = Survey.of(ship)
-  io.with_stdout(print => print(report.write(survey, broken))) catch e {
+  var plan: Plan? = none
+  if options.suggest is some(push) {
+    plan = Plan.of(design, survey, push.force) catch e {
+      return complain(:bad_input, "--suggest: {e.message()}")
+    }
+  }
+
+  io.with_stdout(print => print(report.write(survey, broken, plan))) catch e {
     return complain(:lost_output, "the output is incomplete: {e.text()}")
   }
 

@@ -249,9 +249,166 @@ test "bad input gets a message and no report" with scenarios {
   })
 }
 
+// Expects the report and the exit code that she'd get without --suggest, and then these sections.
+fn expect_suggestion(input: [u8], push: Str, sections: Str, options: Str = "") {
+  with_tool(() => {
+    plain = run_command("- {options}", input: input)
+    expect plain.stdout.starts_with("Can it steer? ")
+    expect run_command("- {options} --suggest {push}", input: input)
+      == CommandResult { exit_code: plain.exit_code, stdout: "{plain.stdout}\n{sections}" }
+  })
+}
+
+test "suggests a stand-in for a broken thruster, at the best of her own places" with scenarios {
+  sections = """
+    Thrusters to add
+      thruster new-1 at 5 1 0 push 0 0 -4
+
+    With them added
+      slide forward  force 40
+      slide down     force ~11.4
+      pitch down     torque 32
+
+    """
+  expect_suggestion(scout, "4", sections, "--broken nose-top")
+}
+
+test "suggests one thruster where one will do" with scenarios {
+  input = """
+    {probe}
+    spot at 2 1 0 push back
+    spot at 2 -1 0 push back
+    spot at 3 0 0 push back  # the nose
+    """
+  sections = """
+    Thrusters to add
+      thruster new-1 at 3 0 0 push -5 0 0
+
+    With them added
+      slide back   force 4
+      slide left   still missing
+      slide right  still missing
+      slide up     still missing
+      slide down   still missing
+      roll right   still missing
+      roll left    still missing
+      pitch down   still missing
+      pitch up     still missing
+      yaw left     torque 5
+      yaw right    torque 5
+
+    """
+  expect_suggestion(input, "5", sections)
+}
+
+test "suggests three thrusters in the order of her spots" with scenarios {
+  input = """
+    {probe}
+    spot at 2 -1 0 push back
+    spot at 0 2 0 push right left
+    spot at 2 -2 0 push back
+    spot at -3 2 0 push right back
+    spot at -3 2 0 push right
+    """
+  sections = """
+    Thrusters to add
+      thruster new-1 at 0 2 0 push 0 3 0
+      thruster new-2 at 2 -2 0 push -3 0 0
+      thruster new-3 at -3 2 0 push 0 -3 0
+
+    With them added
+      slide back   force 3
+      slide left   force 3
+      slide right  force 3
+      slide up     still missing
+      slide down   still missing
+      roll right   still missing
+      roll left    still missing
+      pitch down   still missing
+      pitch up     still missing
+      yaw left     torque 9
+      yaw right    torque 9
+
+    """
+  expect_suggestion(input, "3", sections)
+}
+
+test "suggests several thrusters at one place, with names that are free" with scenarios {
+  input = """
+    part hull mass 2 at 1 1 1
+    thruster NEW-1 at 1 1 1 push 7 0 0
+    thruster new-3 at 1 1 1 push 0 0 2
+    """
+  sections = """
+    Thrusters to add
+      thruster new-2 at 1 1 1 push 9 0 0
+      thruster new-4 at 1 1 1 push -9 0 0
+      thruster new-5 at 1 1 1 push 0 9 0
+      thruster new-6 at 1 1 1 push 0 -9 0
+      thruster new-7 at 1 1 1 push 0 0 -9
+
+    With them added
+      slide forward  force 9
+      slide back     force 9
+      slide left     force 9
+      slide right    force 9
+      slide down     force 9
+      roll right     still missing
+      roll left      still missing
+      pitch down     still missing
+      pitch up       still missing
+      yaw left       still missing
+      yaw right      still missing
+
+    """
+  expect_suggestion(input, "9", sections, "--broken new-1")
+}
+
+test "suggests nothing for a ship that can do everything" with scenarios {
+  sections = """
+    Thrusters to add
+      none
+
+    With them added
+      none
+
+    """
+  expect_suggestion(scout, "4", sections)
+}
+
+test "a bad spot, a bad push or too many places gets a message and no report" with scenarios {
+  spots = List.filled_by(51, x => "\nspot at {x} 0 0").join("")
+  with_tool(() => {
+    expect run_command(
+      "- --suggest 4",
+      input: "{probe}\nspot at 3 0 0\nspot at 0 2 0 push sideways",
+    ) == refusal("line 6: sideways isn't forward, back, left, right, up or down")
+    expect run_command("- --suggest 4", input: "{probe}{spots}") == refusal(
+      "--suggest: there are 51 different places to try, but the limit is 50, so pick fewer with"
+        + " spot lines"
+    )
+    expect run_command("-", input: "{probe}{spots}").stdout == probe_report
+
+    for push in ["0", "-0", "-3", "1.5", "1e3", "lots", "''", "' 4'", ""] {
+      ran = run_command("probe --suggest {push}")
+      expect ran.exit_code == 2 and ran.stdout == "" and ran.stderr.contains("--suggest")
+    }
+  })
+}
+
+test "a push can be as long as she likes" with scenarios {
+  push = "9".repeat(6000)
+  with_tool(() => {
+    ran = run_command("- --suggest +0{push}", input: "{probe}\nspot at 3 0 0 push back")
+    expect ran.stdout.contains("\n  thruster new-1 at 3 0 0 push -{push} 0 0\n")
+  })
+}
+
 test "the help shows how to write a ship" with scenarios {
   with_tool(() => {
-    expect run_command("--help").stdout.contains("thruster main at -5 0 0 push 9 0 0")
+    help = run_command("--help").stdout
+    expect help.contains("thruster main at -5 0 0 push 9 0 0")
+    expect help.contains("--suggest PUSH") and help.contains("spot at -3 5 0 push up down")
   })
 }
 

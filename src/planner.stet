@@ -61,8 +61,8 @@ fn Planner.unmet_need(edit self, plan: [Int]) -> Int? {
 }
 
 // Returns the plan with at most `room` more choices, or none if no such plan reaches the goals.
-fn Planner.completed(edit self, plan: List<Int>, room: Int) -> List<Int>? {
-  need = @unmet_need(plan) else return plan
+fn Planner.completed(edit self, plan: [Int], room: Int) -> List<Int>? {
+  need = @unmet_need(plan) else return copy plan
   if room == 0 { return none }
   for choice in 0..@choices.size {
     if @needs[need].helps[choice] and @completed(plan + [choice], room - 1) is some(found) {

@@ -1,7 +1,7 @@
 // Which thrusters to add. The planner proposes them, and they're only given out once they're
 // checked.
 import big { Integer }
-import ./choices { Choice, is_offered, new_names, offered_by }
+import ./choices { Choice, has_too_many_places, is_offered, new_names, offered_by }
 import ./file_format { have_different_names }
 import ./maneuvers { Maneuver }
 import ./planner
@@ -67,6 +67,7 @@ fn thrusters_for(chosen: [Choice], design: Ship, push: Integer) -> List<Thruster
 
 // `before` is the survey of her `design` without its broken thrusters.
 pub fn Plan.of(design: Ship, before: Survey, push: Integer) -> Plan {
+  claim fails == has_too_many_places(design)
   claim if succeeds { result.is_right(design, before.ship, push.value()) }
 
   ship = before.ship

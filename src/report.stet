@@ -4,8 +4,10 @@ import ./balance { Balance }
 import ./ceilings { is_strongest }
 import ./maneuvers { Maneuver }
 import ./mixes { Mix }
+import ./plans { Plan }
 import ./ships { Ship, Thruster }
 import ./solver { Survey, can_do, can_do_all, costs_a_maneuver }
+import ./vectors { Vector }
 
 fn indented_table(rows: [List<Text>], alignments: [Align] = []) -> Text {
   if rows.is_empty() { return "  none\n" }
@@ -49,6 +51,13 @@ fn balance_section(balance: Balance) -> Text {
   "Balance point: {point} (total mass {balance.mass})\n"
 }
 
+fn strength_text(ship: Ship, maneuver: Maneuver, mix: Mix) -> Text {
+  require mix.shares.size == ship.thrusters.size
+
+  kind = if maneuver.motion.is_spin { "torque" } else { "force" }
+  "{kind} {mix.strength(ship, maneuver).roughly()}"
+}
+
 // Returns a row for each thruster that fires, and for no other. Only the first names the maneuver.
 fn mix_rows(ship: Ship, maneuver: Maneuver, mix: Mix) -> List<List<Text>> {
   require mix.shares.size == ship.thrusters.size
@@ -59,9 +68,8 @@ fn mix_rows(ship: Ship, maneuver: Maneuver, mix: Mix) -> List<List<Text>> {
     if at == 0 { shows_strength(row, ship, maneuver, mix) } else { row[0] == "" and row[1] == "" }
   }
 
-  kind = if maneuver.motion.is_spin { "torque" } else { "force" }
   var rows = List<List<Text>>()
-  var heading: List<Text> = [maneuver.title, "{kind} {mix.strength(ship, maneuver).roughly()}"]
+  var heading: List<Text> = [maneuver.title, strength_text(ship, maneuver, mix)]
   for at, thruster in ship.thrusters {
     invariant rows.size == mix.fired_of_first(at).size
     invariant every row, earlier in mix.fired_of_first(at) {
@@ -171,13 +179,48 @@ fn vital_rows(survey: Survey) -> List<List<Text>> {
     .map(thruster => [survey.ship.thrusters[thruster].name, needed_to(survey.at_stake(thruster))])
 }
 
-pub fn write(survey: Survey, broken: [Thruster]) -> Text {
-  sections = [
+fn coordinates(vector: Vector) -> Text { "{vector.x} {vector.y} {vector.z}" }
+
+// Returns a line that she can paste into her file.
+fn thruster_line(thruster: Thruster) -> Text {
+  "thruster {thruster.name} at {coordinates(thruster.place)} push {coordinates(thruster.push)}"
+}
+
+fn promise_row(fitted: Survey, maneuver: Maneuver) -> List<Text> {
+  claim result.size == 2 and result[0] == maneuver.title
+  claim (result[1] == "still missing") == not can_do(fitted.ship, maneuver)
+
+  // She's promised just what the firing table will show.
+  claim if can_do(fitted.ship, maneuver) { result[1] == firing_rows(fitted, maneuver)[0][1] }
+
+  mix = fitted.findings[Int(maneuver)].mix else return [maneuver.title, "still missing"]
+  [maneuver.title, strength_text(fitted.ship, maneuver, mix)]
+}
+
+// Returns a row for each maneuver that's missing now, and for no other.
+fn promise_rows(survey: Survey, plan: Plan) -> List<List<Text>> {
+  spec missing = Maneuver.all.filter(maneuver => not can_do(survey.ship, maneuver))
+  claim result.size == missing.size
+  claim every at, maneuver in missing { result[at] == promise_row(plan.survey, maneuver) }
+
+  survey.missing().map(maneuver => promise_row(plan.survey, maneuver))
+}
+
+fn plan_sections(survey: Survey, plan: Plan) -> List<Text> {
+  [
+    "Thrusters to add\n{indented_table(plan.added.map(thruster => [thruster_line(thruster)]))}",
+    "With them added\n{indented_table(promise_rows(survey, plan))}",
+  ]
+}
+
+pub fn write(survey: Survey, broken: [Thruster], plan: Plan?) -> Text {
+  var sections: List<Text> = [
     verdict_section(survey) + broken_line(broken),
     balance_section(survey.ship.balance),
     firing_section(survey),
     "Missing maneuvers\n{indented_table(missing_rows(survey))}",
     "Thrusters you can't afford to lose\n{indented_table(vital_rows(survey))}",
   ]
+  if plan is some(suggested) { sections.append(plan_sections(survey, suggested)) }
   sections.join("\n")
 }
