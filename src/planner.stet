@@ -21,6 +21,7 @@ type Ceiling { base: Integer, extras: List<Integer>, divisor: Integer }
 type Planner {
   ship: read Ship,
   choices: [Effect],
+  order: List<Int>,  // in which the choices are tried
   goals: List<Maneuver>,
   needs: List<Need> = [],
   ceilings: List<Ceiling> = [],
@@ -42,10 +43,8 @@ fn Planner.effects_with(self, plan: [Int]) -> List<Effect> {
   @ship.effects + plan.map(choice => @choices[choice])
 }
 
-// Returns a need that the plan doesn't meet, or none if it reaches every goal.
-fn Planner.unmet_need(edit self, plan: [Int]) -> Int? {
-  if @needs.find_last_where(need => not need.is_met_by(plan)) is some(known) { return known }
-
+// Returns true if the plan reaches every goal. If it doesn't, that adds a need which it fails.
+fn Planner.try_out(edit self, plan: [Int]) -> Bool {
   effects = @effects_with(plan)
   for at, goal in copy @goals {
     proposal = simplex.first_found(effects, goal, none)
@@ -54,20 +53,38 @@ fn Planner.unmet_need(edit self, plan: [Int]) -> Int? {
     // Nothing aboard scores above zero by these weights, and the goal needs something that does.
     @needs.push(Need { helps: @choices.map(effect => proposal.weights.score(effect).sign() > 0) })
     @goals.swap(0, at)  // The next plan is likely to miss the same goal.
-    return @needs.size - 1
+    return false
   }
 
-  none
+  true
 }
 
-// Returns the plan with at most `room` more choices, or none if no such plan reaches the goals.
-fn Planner.completed(edit self, plan: [Int], room: Int) -> List<Int>? {
-  need = @unmet_need(plan) else return copy plan
+// Returns the plan with at most `room` of the candidates added, or none if no such plan reaches the
+// goals. `unmet` has the needs found so far that the plan fails.
+fn Planner.completed(
+  edit self,
+  plan: [Int],
+  room: Int,
+  candidates: [Int],
+  take unmet: List<Int>,
+) -> List<Int>? {
+  if unmet.is_empty() {
+    if @try_out(plan) { return copy plan }
+    unmet.push(@needs.size - 1)
+  }
+
   if room == 0 { return none }
-  for choice in 0..@choices.size {
-    if @needs[need].helps[choice] and @completed(plan + [choice], room - 1) is some(found) {
-      return found
-    }
+  var untried = copy candidates
+  for choice in candidates {
+    if not @needs[unmet[0]].helps[choice] { continue }
+    if room == 1 and unmet.any(need => not @needs[need].helps[choice]) { continue }
+
+    // Once a choice has had its turn, no later plan here needs to try it again.
+    untried.retain(other => other != choice)
+    known = @needs.size
+    left = unmet.filter(need => not @needs[need].helps[choice])
+    if @completed(plan + [choice], room - 1, untried, left) is some(found) { return found }
+    for need in known..@needs.size { unmet.push(need) }
   }
 
   none
@@ -76,17 +93,18 @@ fn Planner.completed(edit self, plan: [Int], room: Int) -> List<Int>? {
 // Leaves out choices until every one that's left is needed.
 fn Planner.trim(edit self, edit plan: List<Int>) {
   for at in reverse 0..plan.size {
-    if @unmet_need(plan[..at] + plan[at + 1..]) is none { _ = plan.remove(at) }
+    if @try_out(plan[..at] + plan[at + 1..]) { _ = plan.remove(at) }
   }
 }
 
 // Returns a plan that reaches the goals. One that's larger than `max_fewest` may have some spare.
 fn Planner.first_plan(edit self) -> List<Int> {
-  for room in 1..=max_fewest {
-    if @completed([], room) is some(plan) { return plan }
+  for room in List.filled_by(max_fewest, at => at + 1) + [@choices.size] {
+    unmet = List.filled_by(@needs.size, need => need)
+    if @completed([], room, @order, unmet) is some(plan) { return plan }
   }
 
-  @completed([], @choices.size) else panic("all the choices together reach the goals")
+  panic("all the choices together reach the goals")
 }
 
 // Returns the goal's Strength with this plan, and keeps the ceiling that it reaches.
@@ -135,13 +153,9 @@ fn Planner.strengthen(edit self, edit plan: List<Int>) -> Bool {
   nothing = Fraction(Integer.from_int(0), Integer.from_int(1))
   var weakest = @weakest_gain(plan, nothing) else panic("the plan reaches the goals")
 
-  // In her own order, each choice could be a little better than the last, and have to be solved.
-  var order = List.filled_by(@choices.size, choice => choice), rng = random.new(0)
-  rng.shuffle(edit order)
-
   var has_changed = false
   for at in 0..plan.size {
-    for choice in order {
+    for choice in copy @order {
       if plan.has(choice) { continue }
       swapped = plan[..at] + [choice] + plan[at + 1..]
       weakest = @weakest_gain(swapped, weakest) else continue
@@ -156,7 +170,13 @@ fn Planner.strengthen(edit self, edit plan: List<Int>) -> Bool {
 // Proposes a plan that makes the goals possible, as all the choices together have to.
 pub fn propose(ship: Ship, choices: [Effect], goals: List<Maneuver>) -> List<Int> {
   if goals.is_empty() { return [] }
-  var planner = Planner { ship, choices, goals }
+
+  // In her own order, each choice could be a little better than the last, and have to be solved.
+  // The seed is fixed, so that the same file always gets the same plan.
+  var order = List.filled_by(choices.size, choice => choice), rng = random.new(0)
+  rng.shuffle(edit order)
+
+  var planner = Planner { ship, choices, order, goals }
   var plan = planner.first_plan()
 
   // A swap can leave a choice spare, and dropping that can make another swap worthwhile. This ends,

@@ -27,6 +27,7 @@ type Row { weights: Weights, trimmer: Int? = none }
 
 type Search {
   maneuver: Maneuver,
+  breaks_ties: Bool,  // by the total throttle
   effects: [Effect],
   settings: List<Setting>,
   rows: List<Row>,  // one for each motion
@@ -57,9 +58,10 @@ fn Turns.turn_of(self, thruster: Int) -> Int { (@places[thruster] - @first).floo
 
 fn Turns.start_after(edit self, thruster: Int) { @first = @places[thruster] + 1 }
 
-fn Search.new(effects: [Effect], maneuver: Maneuver) -> Search {
+fn Search.new(effects: [Effect], maneuver: Maneuver, breaks_ties: Bool) -> Search {
   Search {
     maneuver,
+    breaks_ties,
     effects,
     settings: List.filled(effects.size, Setting.off),
     rows: Motion.all.map(motion => Row { weights: only(motion) }),
@@ -83,7 +85,7 @@ fn Search.share(self, row: Row) -> Integer { row.weights.score(@at_full).neg() }
 fn Search.benefit(self, thruster: Int) -> Int {
   effect = @effects[thruster]
   gain = @rows[@wanted_row()].weights.score(effect).sign() * @maneuver.sign
-  if gain != 0 { return gain }
+  if gain != 0 or not @breaks_ties { return gain }
 
   var saving = @scale.neg()
   for row in @rows {
@@ -196,7 +198,7 @@ fn Search.proposal(self) -> Proposal {
 // Proposes the first pure mix that it comes to, which fires one thruster and at most five trimmers.
 // If there's none without the lost thruster, every throttle is off.
 pub fn first_found(effects: [Effect], maneuver: Maneuver, lost: Int?) -> Proposal {
-  var search = Search(effects, maneuver)
+  var search = Search(effects, maneuver, breaks_ties: false)
   if lost is some(thruster) { search.set(thruster, :lost) }
   while search.next_to_move() is some(thruster) {
     if search.move(thruster) { break }
@@ -207,7 +209,7 @@ pub fn first_found(effects: [Effect], maneuver: Maneuver, lost: Int?) -> Proposa
 
 // Proposes the strongest pure mix. If there's none, every throttle is off.
 pub fn strongest(effects: [Effect], maneuver: Maneuver) -> Proposal {
-  var search = Search(effects, maneuver)
+  var search = Search(effects, maneuver, breaks_ties: true)
   while search.next_to_move() is some(thruster) {
     // The turns stay as they are until a move gets somewhere. That's Bland's rule, without which
     // the search could go round in circles forever.
