@@ -1,4 +1,5 @@
 // These tests run the real main on a simulated machine.
+import random
 import server/scenarios { CommandResult, run_command, start_command }
 import ./model { random_design, titles }
 
@@ -374,6 +375,78 @@ test "suggests nothing for a ship that can do everything" with scenarios {
 
     """
   expect_suggestion(scout, "4", sections)
+}
+
+// Each maneuver's title and Strength, from a report's firing table.
+fn strengths_in(report: Str) -> List<Text> {
+  rows_in(report.split_text("\n\n").list()[2])
+    .filter(row => titles.any(title => row.starts_with(title)))
+    .map(row => row.words().list()[..4].join(" "))
+}
+
+// Returns the titles of the maneuvers that a report lists as missing.
+fn missing_in(report: Str) -> List<Text> { titles_in(report.split_text("\n\n").list()[3]) }
+
+// Returns some spot lines, and what follows the name on the line of each thruster that they allow.
+fn random_spots(seed: Int, push: Int) -> (Text, List<Text>) {
+  ways: List<(Text, Text)> = [
+    ("forward", "{push} 0 0"),
+    ("back", "-{push} 0 0"),
+    ("left", "0 {push} 0"),
+    ("right", "0 -{push} 0"),
+    ("up", "0 0 {push}"),
+    ("down", "0 0 -{push}"),
+  ]
+  var rng = random.new(u64(seed)), lines = "", allowed = List<Text>()
+  for _ in 0..=rng.below(6) {
+    place = List.filled_by(3, _ => "{rng.below(5) - 2}").join(" ")
+    named = List.filled_by(1 + rng.below(3), _ => copy ways[rng.below(6)])
+    lines.add("spot at {place} push {named.map(way => way.0).join(" ")}\n")
+    for (_, force) in named { allowed.push("at {place} push {force}") }
+  }
+
+  (lines, allowed)
+}
+
+test "pasting the suggested lines keeps every promise, and each of them is needed" with scenarios {
+  set_time_limit(120s)
+  var suggested = 0, gained = 0, out_of_reach = 0
+  with_tool(() => {
+    for seed in 0..60 {
+      (spots, allowed) = random_spots(seed, 1 + seed % 4)
+      file = random_design(u64(seed)).file().replace(" t0 ", " NEW-2 ") + spots
+      command = if seed % 2 == 0 { "-" } else { "- -b new-2" }
+      report = run_command("{command} --suggest {1 + seed % 4}", input: file).stdout
+      [_, _, _, _, _, to_add, with_them] =
+        report.split_text("\n\n").list() else panic("a section is missing")
+      lines = to_add.lines()[1..].filter(line => line != "  none")
+      expect lines.all(line => allowed.any(choice => line.ends_with(" {choice}")))
+
+      after = run_command(command, input: file + lines.join("\n")).stdout
+      expect titles_in(with_them) == missing_in(report)
+      for row in rows_in(with_them) {
+        if row.strip_suffix(" still missing") is none { expect strengths_in(after).has(row) }
+      }
+
+      still_missing = rows_in(with_them)
+        .filter_map(row => row.strip_suffix(" still missing").map(title => Text(title)))
+      everything = List.filled_by(allowed.size, at => "thruster all-{at} {allowed[at]}\n").join("")
+      expect missing_in(after) == still_missing
+      expect missing_in(run_command(command, input: file + everything).stdout) == still_missing
+
+      for line in lines {
+        others = lines.filter(other => other != line).join("\n")
+        expect missing_in(run_command(command, input: file + others).stdout).size
+          > still_missing.size
+      }
+
+      suggested += lines.size
+      gained += missing_in(report).size - still_missing.size
+      out_of_reach += still_missing.size
+    }
+  })
+
+  expect suggested > 100 and gained > 100 and out_of_reach > 100
 }
 
 test "a bad spot, a bad push or too many places gets a message and no report" with scenarios {
