@@ -1,7 +1,7 @@
 // The new thrusters that she could add.
 import big { Integer }
 import unicode
-import ./ships { Ship, Thruster }
+import ./ships { Ship, Thruster, is_same_name }
 import ./spots { Direction, Spot }
 import ./vectors { Vector }
 
@@ -15,36 +15,43 @@ pub fn TooManyPlaces.message(self) -> Text {
   "there are {@count} different places to try, but the limit is {max_places}, so pick fewer with spot lines"
 }
 
+spec fn is_allowed(choice: Choice, spots: [Spot]) -> Bool {
+  any spot in spots {
+    spot.place == choice.place and spot.directions.has(choice.direction)
+  }
+}
+
 // True if her file allows this choice. `design` still has its broken thrusters.
 pub spec fn is_offered(choice: Choice, design: Ship) -> Bool {
   if design.spots.is_empty() {
     any thruster in design.thrusters { thruster.place == choice.place }
   } else {
-    any spot in design.spots {
-      spot.place == choice.place and spot.directions.has(choice.direction)
-    }
+    is_allowed(choice, design.spots)
   }
 }
 
 // True if her file offers more different places than the limit.
-pub spec fn has_too_many_places(design: Ship) -> Bool {
-  places = if design.spots.is_empty() {
-    design.thrusters.map(thruster => thruster.place)
+pub spec fn has_too_many_places(spots: [Spot], thrusters: [Thruster]) -> Bool {
+  opaque
+  if spots.is_empty() {
+    Set.of(thrusters.map(thruster => thruster.place)).size > 50
   } else {
-    design.spots.map(spot => spot.place)
+    Set.of(spots.map(spot => spot.place)).size > 50
   }
-
-  Set.of(places).size > 50
 }
 
 fn spots_on(design: Ship) -> List<Spot> {
+  claim every choice: Choice { is_allowed(choice, result) == is_offered(choice, design) }
+  claim (Set.of(result.map(spot => spot.place)).size > 50)
+    == has_too_many_places(design.spots, design.thrusters)
+
   if not design.spots.is_empty() { return design.spots }
   design.thrusters.map(thruster => Spot { place: thruster.place, directions: Direction.all })
 }
 
 // Returns each of her choices once, in the order in which the file first offers them.
 pub fn offered_by(design: Ship) -> List<Choice> {
-  claim fails == has_too_many_places(design)
+  claim fails == has_too_many_places(design.spots, design.thrusters)
   claim if succeeds {
     every choice: Choice { result.has(choice) == is_offered(choice, design) }
   }
@@ -54,8 +61,16 @@ pub fn offered_by(design: Ship) -> List<Choice> {
   if places.size > max_places { fail TooManyPlaces { count: places.size } }
 
   var choices = List<Choice>()
-  for spot in spots {
-    for direction in spot.directions {
+  for at, spot in spots {
+    invariant every choice: Choice { choices.has(choice) == is_allowed(choice, spots[..at]) }
+
+    for done, direction in spot.directions {
+      invariant every choice: Choice {
+        choices.has(choice)
+          == (is_allowed(choice, spots[..at])
+            or (choice.place == spot.place and spot.directions[..done].has(choice.direction)))
+      }
+
       choices.push_unique(Choice { place: spot.place, direction })
     }
   }
@@ -83,14 +98,28 @@ pub fn Choice.thruster(self, name: Str, push: Integer) -> Thruster {
   Thruster { name, place: @place, push: @direction.unit().times(push) }
 }
 
+pub spec fn are_different(names: [Text]) -> Bool {
+  every at, name in names {
+    every earlier in names[..at] { not is_same_name(earlier, name) }
+  }
+}
+
 // Returns new-1, new-2 and so on, skipping the names that her file has already.
 pub fn new_names(design: Ship, count: Size) -> List<Text> {
   claim result.size == count
   claim every name in result { not design.has_thruster(name) }
+  claim are_different(result)
 
   var taken = Set.of(design.thrusters.map(thruster => unicode.name_key(thruster.name)))
   var names = List<Text>(), number = 0
   while names.size < count {
+    invariant are_different(names)
+    invariant every name in names {
+      taken.has(unicode.name_key(name)) and not design.has_thruster(name)
+    }
+
+    invariant every thruster in design.thrusters { taken.has(unicode.name_key(thruster.name)) }
+
     number += 1
     name = "new-{number}"
     if taken.add(unicode.name_key(name)) { names.push(name) }

@@ -4,7 +4,7 @@ import cli
 import io
 import system
 import ./choices { has_too_many_places }
-import ./file_format { parts_in, thrusters_in }
+import ./file_format { parts_in, spots_in, thrusters_in }
 import ./plans { Plan }
 import ./report
 import ./ship_file
@@ -76,11 +76,16 @@ spec fn is_her_ship(ship: Ship, broken: [Thruster]) -> Bool {
 // True if there's a plan just when she asked for one, and it's right for her file and this ship.
 spec fn is_her_plan(plan: Plan?, ship: Ship) -> Bool {
   any cli.read<Options>(_, _, _, _, _) returned options {
-    any ship_file.parse(_) returned design {
-      if options.suggest is some(push) {
-        plan is some(given) and given.is_right(design, ship, push.force.value())
-      } else {
-        plan is none
+    any io.Reader.read_all(_, _) returned input {
+      any ship_file.parse(_) returned design {
+        lines = ship_file.lines_in(input)
+        design.thrusters == thrusters_in(lines)
+          and design.spots == spots_in(lines)
+          and if options.suggest is some(push) {
+            plan is some(given) and given.is_right(design, ship, push.force.value())
+          } else {
+            plan is none
+          }
       }
     }
   }
@@ -107,7 +112,7 @@ fn main() -> u8 {
     every io.Reader.read_all(_, _) returned input {
       if ship_file.parse(input) returns design {
         (report.write called)
-          == ((options.suggest is none or not has_too_many_places(design))
+          == ((options.suggest is none or not has_too_many_places(design.spots, design.thrusters))
             and every name in options.broken { design.has_thruster(name) })
       } else {
         report.write never called
@@ -138,6 +143,17 @@ fn main() -> u8 {
     }
   }
 
+  prove design.spots == spots_in(ship_file.lines_in(input))
+  prove if options.suggest is some(push) {
+    plan is some(given) and given.is_right(design, survey.ship, push.force.value())
+  }
+
+  prove options.suggest is none or not has_too_many_places(design.spots, design.thrusters)
+  prove options.suggest is none
+    or not has_too_many_places(
+      spots_in(ship_file.lines_in(input)),
+      thrusters_in(ship_file.lines_in(input)),
+    )
   io.with_stdout(print => print(report.write(survey, broken, plan))) catch e {
     return complain(:lost_output, "the output is incomplete: {e.text()}")
   }

@@ -16,15 +16,18 @@ pub type Plan {
 
 // True if this is a plan for `ship`, which is her `design` without its broken thrusters.
 pub spec fn Plan.is_right(self, design: Ship, ship: Ship, push: Int) -> Bool {
+  opaque
   @survey.ship.parts == ship.parts
     and @survey.ship.thrusters == ship.thrusters + @added
     and can_join(@added, design)
     and are_her_choices(@added, design, push)
     and are_needed(@survey.ship, ship.thrusters.size)
     and has_every_choice(@loaded, design, ship, push)
-    and every maneuver: Maneuver {
-      can_do(@survey.ship, maneuver) or not can_do(@loaded, maneuver)
-    }
+    and can_do_as_much(@survey.ship, @loaded)
+}
+
+spec fn can_do_as_much(fitted: Ship, loaded: Ship) -> Bool {
+  every maneuver: Maneuver { can_do(fitted, maneuver) or not can_do(loaded, maneuver) }
 }
 
 // True if her file could take these thrusters without repeating a name.
@@ -65,9 +68,28 @@ fn thrusters_for(chosen: [Choice], design: Ship, push: Integer) -> List<Thruster
   List.filled_by(chosen.size, at => chosen[at].thruster(names[at], push))
 }
 
+fn check_complete(survey: Survey, loaded: Ship) {
+  claim can_do_as_much(survey.ship, loaded)
+
+  for maneuver in Maneuver.all {
+    if survey.findings[Int(maneuver)].mix is none and is_possible(loaded, maneuver) {
+      panic("the plan misses a maneuver")
+    }
+  }
+}
+
+fn check_needed(survey: Survey, first: Size) {
+  claim are_needed(survey.ship, first)
+
+  vital = survey.vital()
+  for thruster in first..survey.ship.thrusters.size {
+    if not vital.has(thruster) { panic("the plan has a thruster to spare") }
+  }
+}
+
 // `before` is the survey of her `design` without its broken thrusters.
 pub fn Plan.of(design: Ship, before: Survey, push: Integer) -> Plan {
-  claim fails == has_too_many_places(design)
+  claim fails == has_too_many_places(design.spots, design.thrusters)
   claim if succeeds { result.is_right(design, before.ship, push.value()) }
 
   ship = before.ship
@@ -78,13 +100,8 @@ pub fn Plan.of(design: Ship, before: Survey, push: Integer) -> Plan {
 
   added = thrusters_for(proposal.map(at => offered[at]), design, push)
   survey = Survey.of(ship.plus(added))
-  if survey.missing().any(maneuver => is_possible(loaded, maneuver)) {
-    panic("the plan misses a maneuver")
-  }
-
-  for thruster in ship.thrusters.size..survey.ship.thrusters.size {
-    if survey.at_stake(thruster).is_empty() { panic("the plan has a thruster to spare") }
-  }
+  check_complete(survey, loaded)
+  check_needed(survey, ship.thrusters.size)
 
   Plan { added, survey, loaded }
 }

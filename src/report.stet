@@ -191,7 +191,9 @@ fn promise_row(fitted: Survey, maneuver: Maneuver) -> List<Text> {
   claim (result[1] == "still missing") == not can_do(fitted.ship, maneuver)
 
   // She's promised just what the firing table will show.
-  claim if can_do(fitted.ship, maneuver) { result[1] == firing_rows(fitted, maneuver)[0][1] }
+  claim if fitted.findings[Int(maneuver)].mix is some(mix) {
+    shows_strength(result, fitted.ship, maneuver, mix)
+  }
 
   mix = fitted.findings[Int(maneuver)].mix else return [maneuver.title, "still missing"]
   [maneuver.title, strength_text(fitted.ship, maneuver, mix)]
