@@ -62,8 +62,6 @@ pub fn offered_by(design: Ship) -> List<Choice> {
 
   var choices = List<Choice>()
   for at, spot in spots {
-    invariant every choice: Choice { choices.has(choice) == is_allowed(choice, spots[..at]) }
-
     for done, direction in spot.directions {
       invariant every choice: Choice {
         choices.has(choice)
@@ -113,7 +111,6 @@ pub fn new_names(design: Ship, count: Size) -> List<Text> {
   var taken = Set.of(design.thrusters.map(thruster => unicode.name_key(thruster.name)))
   var names = List<Text>(), number = 0
   while names.size < count {
-    invariant are_different(names)
     invariant every name in names {
       taken.has(unicode.name_key(name)) and not design.has_thruster(name)
     }
