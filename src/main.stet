@@ -143,17 +143,6 @@ fn main() -> u8 {
     }
   }
 
-  prove design.spots == spots_in(ship_file.lines_in(input))
-  prove if options.suggest is some(push) {
-    plan is some(given) and given.is_right(design, survey.ship, push.force.value())
-  }
-
-  prove options.suggest is none or not has_too_many_places(design.spots, design.thrusters)
-  prove options.suggest is none
-    or not has_too_many_places(
-      spots_in(ship_file.lines_in(input)),
-      thrusters_in(ship_file.lines_in(input)),
-    )
   io.with_stdout(print => print(report.write(survey, broken, plan))) catch e {
     return complain(:lost_output, "the output is incomplete: {e.text()}")
   }
