@@ -49,7 +49,7 @@ above zero. Say where there's room with spot lines:
 
 With no spot line, the place of each of your thrusters, broken ones too, is a spot with all six
 directions. `--suggest` takes up to 50 different places. The report and the exit code are still
-about the ship as it is, and two sections follow. These are for examples/tug.ship with `--suggest 5`:
+about the ship as it is, and two sections follow. For examples/tug.ship and 5, they are:
 
     Thrusters to add
       thruster new-1 at 3 0 0 push -5 0 0
@@ -73,14 +73,17 @@ Paste the new lines into your file, and you get those maneuvers at those strengt
 All of the arithmetic is exact.
 
 **Proved for every file and every ship:**
-- Every line is blank or a comment, or becomes just the part or thruster that it describes, or else
-  the file is refused at its first bad line. A file with no bad line is only refused if the ship
-  weighs nothing. src/file_format.stet says what a good line is.
+- Every line is blank or a comment, or becomes just the part, thruster or spot that it describes, or
+  else the file is refused at its first bad line. A file with no bad line is only refused if the
+  ship weighs nothing, or if it offers `--suggest` more than 50 places. src/file_format.stet says
+  what a good line is.
 - `--broken` takes away the thrusters that you name and no others, and refuses only a name that the
   ship doesn't have.
 - The balance point is where the parts balance, and each thruster's force and turning around it are
   worked out correctly.
 - The twelve maneuvers cover each slide and each spin, both ways.
+- Every suggested thruster is one of your choices, pushes with PUSH, and has a name that no other
+  thruster in the file or the plan has.
 
 **Checked on every run, by checks that are proved right:**
 - No throttle is negative or above full power.
@@ -89,6 +92,8 @@ All of the arithmetic is exact.
 - A maneuver is called impossible only when no mix of the working thrusters can produce it.
 - A thruster is found to be one that you can't afford to lose exactly when losing it would make a
   possible maneuver impossible.
+- A maneuver is "still missing" only when even all of your choices together couldn't produce it.
+- Leaving out any one suggested thruster would cost a maneuver.
 
 If the search ever proposed a wrong answer, the program would stop and print no report.
 
@@ -103,6 +108,9 @@ If the search ever proposed a wrong answer, the program would stop and print no 
 - The missing list has a row for each impossible maneuver and no other, and says "no thruster"
   exactly when none pushes or turns the ship that way.
 - The can't-lose list has a row for each such thruster and no other, with the maneuvers at stake.
+- "With them added" has a row for each missing maneuver and no other. It has the Strength that the
+  firing table would show for your working thrusters plus the suggested ones, or "still missing"
+  exactly when they can't do it.
 - If the report can be written, it's all that goes to standard output, and the exit code is 0 when
   all twelve maneuvers are possible and 1 when they aren't. If it can't, the code is 3. A file or a
   name that's refused gets 2, and no report.
@@ -110,7 +118,7 @@ If the search ever proposed a wrong answer, the program would stop and print no 
 **Where the proofs stop.** They say nothing about a run that crashes, never ends or is ended by a
 closed pipe. They take the libraries' word for where a line's words begin and end, what number a
 word spells and which names are the same. They cover the verdict, the balance point's line and each
-row, but not that these all get into the printed report.
+row named above, but not that these all get into the printed report.
 
 **Only tested:**
 - Putting the report together, with every line in its place and every row under its heading.
@@ -118,8 +126,14 @@ row, but not that these all get into the printed report.
 - That the search always ends with an answer that passes the checks, that a tie goes to the least
   total throttle, and that fractions are in their lowest terms.
 - That 4,000 thrusters take seconds, in several layouts and orders.
+- That a plan has the fewest thrusters when three or fewer will do, and that no swap strengthens it.
+- The order and the numbering of the suggested thrusters, and writing them as lines that your file
+  accepts.
+- That `--suggest` takes seconds with 50 places and 100 thrusters.
 - Which name goes with which maneuver, such as "pitch up".
 - Reading the command line, opening the file, and what each complaint says.
 
 The tests compare the reports on small ships with a brute-force model. For larger ones they fly the
-printed tables, and work out each Strength and Power again from the printed throttles.
+printed tables, and work out each Strength and Power again from the printed throttles. They
+compare small plans with every rival, and paste the suggested lines in to see that they keep their
+promises.
