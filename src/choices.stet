@@ -12,7 +12,8 @@ pub data Choice { place: Vector, direction: Direction }
 pub type TooManyPlaces { count: Int }
 
 pub fn TooManyPlaces.message(self) -> Text {
-  "there are {@count} different places to try, but the limit is {max_places}, so pick fewer with spot lines"
+  "there are {@count} different places to try, but the limit is {max_places}, so pick fewer with"
+    + " spot lines"
 }
 
 spec fn is_allowed(choice: Choice, spots: [Spot]) -> Bool {

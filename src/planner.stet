@@ -90,6 +90,10 @@ fn Planner.completed(
   none
 }
 
+fn Planner.plan_within(edit self, size: Int) -> List<Int>? {
+  @completed([], size, @order, List.filled_by(@needs.size, need => need))
+}
+
 // Leaves out choices until every one that's left is needed.
 fn Planner.trim(edit self, edit plan: List<Int>) {
   for at in reverse 0..plan.size {
@@ -99,12 +103,12 @@ fn Planner.trim(edit self, edit plan: List<Int>) {
 
 // Returns a plan that reaches the goals. One that's larger than `max_fewest` may have some spare.
 fn Planner.first_plan(edit self) -> List<Int> {
-  for room in List.filled_by(max_fewest, at => at + 1) + [@choices.size] {
-    unmet = List.filled_by(@needs.size, need => need)
-    if @completed([], room, @order, unmet) is some(plan) { return plan }
+  for size in 1..=max_fewest {
+    if @plan_within(size) is some(plan) { return plan }
   }
 
-  panic("all the choices together reach the goals")
+  // With room for every choice, the search never has to turn back.
+  @plan_within(@choices.size) else panic("all the choices together reach the goals")
 }
 
 // Returns the goal's Strength with this plan, and keeps the ceiling that it reaches.
