@@ -1,7 +1,10 @@
 # Notes
 
 ## Open questions about the spec
-None.
+- What should happen when `--force` or `--torque` asks for more than a maneuver can give? The ticket
+  brings every mix to N, but that would take a throttle above full power, which rule 1 forbids. For
+  now that maneuver keeps its strongest mix and shows its real Strength, and the others still go to
+  N. There's no warning beyond the Strength column. Would you like one?
 
 ## Rules that must always hold
 1. No throttle is ever negative or above full power.
@@ -11,15 +14,19 @@ None.
 4. The balance point is exactly where my parts balance, and turning is measured around it.
 5. A thruster is listed as one that I can't afford to lose exactly when losing it costs a maneuver.
 6. A line that can't be understood is pointed out to me, and is never skipped or guessed at.
-7. If I add the suggested lines to my file and run it with the same broken thrusters, it's accepted,
-   and I get exactly the maneuvers and strengths that I was promised.
+7. If I add the suggested lines to my file and run it with the same broken thrusters, `--force` and
+   `--torque`, it's accepted, and I get exactly the maneuvers and strengths that I was promised.
 8. A maneuver is "still missing" only when even all my choices together couldn't produce it.
 9. Every suggested thruster is one of my choices, and is needed.
+10. The Strength that I'm shown is what the throttles beside it really give.
+11. Setting a strength never changes which thrusters fire for a maneuver, or their proportions.
 
 ## Other rules
 - Pure is about force, and torque around the balance point, and not about the motion that follows.
 - The mix is the strongest pure one, and then one with the least total throttle. If mixes tie on
   both, it can be any of them, but the same file always gets the same one.
+- `--force N` turns each slide's mix down to Strength N, and `--torque N` each spin's. A mix whose
+  Strength is N or less stays as it is, in the firing table and in "With them added".
 - Losing a thruster counts only if a maneuver goes, and not if it just gets weaker.
 - A working thruster is one that isn't named as broken.
 - Invisible characters count in a name, so `main` with a zero-width space isn't `main`.
@@ -37,11 +44,13 @@ None.
 - `-` in place of the file reads standard input.
 - A spot's directions are in small letters, in any order, and may repeat. `push` with none after it
   is a mistake.
-- `--suggest PUSH` takes a whole number above zero, written as in the file and of any size.
+- `--suggest`, `--force` and `--torque` each take a whole number above zero, written as in the file
+  and of any size.
 - The limit of 50 places also counts her thrusters' places when they stand in for spots, and holds
   even if the ship needs nothing. Without `--suggest` there's no limit.
 - A plan gains all that every choice together would, with the fewest thrusters if three or fewer can
   do it, and otherwise with none to spare. No swap of one thruster strengthens its weakest gain.
+  That goes by the strongest mixes, whatever `--force` and `--torque` say.
 - Suggested thrusters go in the order of the lines that first offer them, and within a line in the
   order forward, back, left, right, up, down.
 - They're named new-1, new-2 and so on, skipping the file's thrusters' names, broken or not, in any
