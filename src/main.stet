@@ -1,8 +1,8 @@
 // The command itself. Only this module reads or prints anything.
-import big { Integer }
 import cli
 import io
 import system
+import ./amounts { Amount }
 import ./choices { has_too_many_places }
 import ./file_format { parts_in, spots_in, thrusters_in }
 import ./plans { Plan }
@@ -25,28 +25,11 @@ import ./solver { Survey, can_do_all }
 data Options {
   file: cli.FileOrDash,
   broken: List<Text>,  // see how the ship flies without this thruster
-  suggest: Push?,      // work out where to add thrusters that each push this hard
+  suggest: Amount?,    // work out where to add thrusters that each push this hard
 }
 
 Options is cli.Cli {
   file as "FILE", broken as "-b --broken NAME", suggest as "--suggest PUSH"
-}
-
-// This isn't a plain Integer, since that would be limited to 5,000 digits.
-type Push { force: Integer }
-  claim @force.value() > 0
-
-Push is Shown {
-  fn text(self) -> Text { "{@force}" }
-}
-
-Push is FromText {
-  misfit = "has to be a whole number above zero"
-
-  fn read(text: Str) -> Push? {
-    force = try Integer.parse_decimal(text, system.no_limit)
-    if force.sign() > 0 { Push { force } } else { none }
-  }
 }
 
 table Outcome  | exit_code: u8 {
@@ -82,7 +65,7 @@ spec fn is_her_plan(plan: Plan?, ship: Ship) -> Bool {
         design.thrusters == thrusters_in(lines)
           and design.spots == spots_in(lines)
           and if options.suggest is some(push) {
-            plan is some(given) and given.is_right(design, ship, push.force.value())
+            plan is some(given) and given.is_right(design, ship, push.number.value())
           } else {
             plan is none
           }
@@ -138,7 +121,7 @@ fn main() -> u8 {
   survey = Survey.of(ship)
   var plan: Plan? = none
   if options.suggest is some(push) {
-    plan = Plan.of(design, survey, push.force) catch e {
+    plan = Plan.of(design, survey, push.number) catch e {
       return complain(:bad_input, "--suggest: {e.message()}")
     }
   }
