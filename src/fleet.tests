@@ -1,5 +1,6 @@
 // Ships and helpers that several modules' tests share.
 import big { Integer }
+import ./amounts { Amount }
 import ./ship_file
 import ./ships { Ship }
 
@@ -14,3 +15,5 @@ pub fn ship_with(thrusters: [Str]) -> Ship {
 pub fn lopsided() -> Ship { ship_with(["at 0 1 0 push 1 0 0", "at 0 -3 0 push 1 0 0"]) }
 
 pub fn integers(numbers: [Int]) -> List<Integer> { numbers.map(n => Integer.from_int(n)) }
+
+pub fn amount(number: Int) -> Amount { Amount.read("{number}") else panic("it's above zero") }

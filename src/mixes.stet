@@ -102,3 +102,13 @@ pub fn Mix.check_pure(self, ship: Ship, maneuver: Maneuver) -> Bool {
     and @add_up(ship, maneuver.motion).sign() == maneuver.sign
     and Motion.all.all(motion => motion == maneuver.motion or @add_up(ship, motion).is_zero())
 }
+
+// Multiplies every throttle by `factor`.
+pub fn Mix.times(self, factor: Fraction) -> Mix {
+  require factor.numerator.sign() > 0, factor.numerator.compare(factor.denominator) <= 0
+
+  Mix {
+    shares: @shares.map(share => share.mul(factor.numerator)),
+    full: @full.mul(factor.denominator),
+  }
+}
