@@ -10,6 +10,7 @@ import ./report
 import ./ship_file
 import ./ships { Ship, Thruster }
 import ./solver { Survey, can_do_all }
+import ./targets { Targets }
 
 // Checks whether a model spaceship's thrusters can slide and spin it every way.
 //
@@ -22,14 +23,23 @@ import ./solver { Survey, can_do_all }
 //   spot at 2 1 0
 //   spot at -3 5 0 push up down
 // The directions are forward, back, left, right, up and down. The first line allows all six.
+//
+// --force and --torque only turn the throttles down. A maneuver that can't reach N stays at its
+// strongest, and the table shows what it really gives.
 data Options {
   file: cli.FileOrDash,
   broken: List<Text>,  // see how the ship flies without this thruster
   suggest: Amount?,    // work out where to add thrusters that each push this hard
+  force: Amount?,      // set the Strength of the slides
+  torque: Amount?,     // set the Strength of the spins
 }
 
 Options is cli.Cli {
-  file as "FILE", broken as "-b --broken NAME", suggest as "--suggest PUSH"
+  file as "FILE",
+  broken as "-b --broken NAME",
+  suggest as "--suggest PUSH",
+  force as "--force N",
+  torque as "--torque N"
 }
 
 table Outcome  | exit_code: u8 {
@@ -74,11 +84,18 @@ spec fn is_her_plan(plan: Plan?, ship: Ship) -> Bool {
   }
 }
 
+spec fn are_her_targets(targets: Targets) -> Bool {
+  any cli.read<Options>(_, _, _, _, _) returned options {
+    targets.force == options.force and targets.torque == options.torque
+  }
+}
+
 fn main() -> u8 {
   // The report is about her ship. It's all that is printed, and the exit code agrees with it.
-  claim before report.write(survey, broken, _) { is_her_ship(survey.ship, broken) }
-  claim before report.write(survey, _, plan) { is_her_plan(plan, survey.ship) }
-  claim every report.write(survey, _, _) returned text {
+  claim before report.write(survey, broken, _, _) { is_her_ship(survey.ship, broken) }
+  claim before report.write(survey, _, plan, _) { is_her_plan(plan, survey.ship) }
+  claim before report.write(_, _, _, targets) { are_her_targets(targets) }
+  claim every report.write(survey, _, _, _) returned text {
     if io.with_stdout never failed {
       io.printed() == text.bytes and result == if can_do_all(survey.ship) { 0 } else { 1 }
     } else {
@@ -126,7 +143,8 @@ fn main() -> u8 {
     }
   }
 
-  io.with_stdout(print => print(report.write(survey, broken, plan))) catch e {
+  targets = Targets { force: options.force, torque: options.torque }
+  io.with_stdout(print => print(report.write(survey, broken, plan, targets))) catch e {
     return complain(:lost_output, "the output is incomplete: {e.text()}")
   }
 

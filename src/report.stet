@@ -7,6 +7,7 @@ import ./mixes { Mix }
 import ./plans { Plan }
 import ./ships { Ship, Thruster }
 import ./solver { Survey, can_do, can_do_all, costs_a_maneuver }
+import ./targets { Targets }
 import ./vectors { Vector }
 
 fn indented_table(rows: [List<Text>], alignments: [Align] = []) -> Text {
@@ -117,21 +118,23 @@ spec fn shows_strength(row: [Text], ship: Ship, maneuver: Maneuver, mix: Mix) ->
     and row[1].bytes == kind.bytes + mix.strength(ship, maneuver).roughly().bytes
 }
 
-fn firing_rows(survey: Survey, maneuver: Maneuver) -> List<List<Text>> {
+fn firing_rows(survey: Survey, maneuver: Maneuver, targets: Targets) -> List<List<Text>> {
   claim result.is_empty() == not can_do(survey.ship, maneuver)
-  claim if survey.findings[Int(maneuver)].mix is some(mix) {
+  claim if survey.findings[Int(maneuver)].mix is some(strongest) {
+    mix = targets.apply(strongest, survey.ship, maneuver)
     mix.is_pure(survey.ship, maneuver)
-      and is_strongest(mix, survey.ship, maneuver)
+      and is_strongest(strongest, survey.ship, maneuver)
       and result == mix_rows(survey.ship, maneuver, mix)
   }
 
-  mix = survey.findings[Int(maneuver)].mix else return []
+  strongest = survey.findings[Int(maneuver)].mix else return []
+  mix = targets.apply(strongest, survey.ship, maneuver)
   proof mix.something_fires(mix.shares.size, survey.ship, maneuver.motion)
   mix_rows(survey.ship, maneuver, mix)
 }
 
-fn firing_section(survey: Survey) -> Text {
-  var rows = Maneuver.all.flat_map(maneuver => firing_rows(survey, maneuver))
+fn firing_section(survey: Survey, targets: Targets) -> Text {
+  var rows = Maneuver.all.flat_map(maneuver => firing_rows(survey, maneuver, targets))
   if rows.is_empty() { return "Firing table\n  none\n" }
   rows.insert(0, ["Maneuver", "Strength", "Thruster", "Power", "Exact throttle"])
   "Firing table\nEach mix is pure at these exact throttles, with every other thruster off.\n"
@@ -186,43 +189,44 @@ fn thruster_line(thruster: Thruster) -> Text {
   "thruster {thruster.name} at {coordinates(thruster.place)} push {coordinates(thruster.push)}"
 }
 
-fn promise_row(fitted: Survey, maneuver: Maneuver) -> List<Text> {
+fn promise_row(fitted: Survey, maneuver: Maneuver, targets: Targets) -> List<Text> {
   claim result.size == 2 and result[0] == maneuver.title
   claim (result[1] == "still missing") == not can_do(fitted.ship, maneuver)
 
   // She's promised just what the firing table will show.
-  claim if fitted.findings[Int(maneuver)].mix is some(mix) {
-    shows_strength(result, fitted.ship, maneuver, mix)
+  claim if fitted.findings[Int(maneuver)].mix is some(strongest) {
+    shows_strength(result, fitted.ship, maneuver, targets.apply(strongest, fitted.ship, maneuver))
   }
 
-  mix = fitted.findings[Int(maneuver)].mix else return [maneuver.title, "still missing"]
+  strongest = fitted.findings[Int(maneuver)].mix else return [maneuver.title, "still missing"]
+  mix = targets.apply(strongest, fitted.ship, maneuver)
   [maneuver.title, strength_text(fitted.ship, maneuver, mix)]
 }
 
 // Returns a row for each maneuver that's missing now, and for no other.
-fn promise_rows(survey: Survey, plan: Plan) -> List<List<Text>> {
+fn promise_rows(survey: Survey, plan: Plan, targets: Targets) -> List<List<Text>> {
   spec missing = Maneuver.all.filter(maneuver => not can_do(survey.ship, maneuver))
   claim result.size == missing.size
-  claim every at, maneuver in missing { result[at] == promise_row(plan.survey, maneuver) }
+  claim every at, maneuver in missing { result[at] == promise_row(plan.survey, maneuver, targets) }
 
-  survey.missing().map(maneuver => promise_row(plan.survey, maneuver))
+  survey.missing().map(maneuver => promise_row(plan.survey, maneuver, targets))
 }
 
-fn plan_sections(survey: Survey, plan: Plan) -> List<Text> {
+fn plan_sections(survey: Survey, plan: Plan, targets: Targets) -> List<Text> {
   [
     "Thrusters to add\n{indented_table(plan.added.map(thruster => [thruster_line(thruster)]))}",
-    "With them added\n{indented_table(promise_rows(survey, plan))}",
+    "With them added\n{indented_table(promise_rows(survey, plan, targets))}",
   ]
 }
 
-pub fn write(survey: Survey, broken: [Thruster], plan: Plan?) -> Text {
+pub fn write(survey: Survey, broken: [Thruster], plan: Plan?, targets: Targets) -> Text {
   var sections: List<Text> = [
     verdict_section(survey) + broken_line(broken),
     balance_section(survey.ship.balance),
-    firing_section(survey),
+    firing_section(survey, targets),
     "Missing maneuvers\n{indented_table(missing_rows(survey))}",
     "Thrusters you can't afford to lose\n{indented_table(vital_rows(survey))}",
   ]
-  if plan is some(suggested) { sections.append(plan_sections(survey, suggested)) }
+  if plan is some(suggested) { sections.append(plan_sections(survey, suggested, targets)) }
   sections.join("\n")
 }

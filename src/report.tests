@@ -5,7 +5,9 @@ import ./fractions { Fraction }
 import ./model { Design, bristling_design, titles }
 import ./ship_file
 
-fn report_on(ship: Ship) -> Text { write(Survey.of(ship), [], none) }
+fn report_on(ship: Ship, targets: Targets = Targets {}) -> Text {
+  write(Survey.of(ship), [], none, targets)
+}
 
 // Returns the lines of the section with this heading.
 fn section(report: Str, heading: Str) -> List<Text> {
