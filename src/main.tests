@@ -642,6 +642,34 @@ test "a maneuver that can't reach N stays at its strongest, while the rest go to
   expect_rows("{probe}\nthruster brake at 3 0 0 push -5 0 0", "--force 8 --torque 6", firing)
 }
 
+test "targets change no suggestion, and pasting it gives the promised Strengths" with scenarios {
+  set_time_limit(120s)
+  var turned_down = 0, left_alone = 0
+  with_tool(() => {
+    for seed in 0..40 {
+      file = random_design(u64(seed)).file() + random_spots(seed, 4).0
+      command = if seed % 2 == 0 { "-" } else { "- -b t0" }
+      targets = "--force {1 + seed % 3} --torque {1 + seed % 5}"
+      plain = run_command("{command} --suggest 4", input: file)
+      ran = run_command("{command} --suggest 4 {targets}", input: file)
+      before = plain.stdout.split_text("\n\n").list()
+      sections = ran.stdout.split_text("\n\n").list()
+      expect ran.exit_code == plain.exit_code
+      for at in [0, 1, 3, 4, 5] { expect sections[at] == before[at] }
+
+      lines = sections[5].lines()[1..].filter(line => line != "  none")
+      after = run_command("{command} {targets}", input: file + lines.join("\n")).stdout
+      for row in rows_in(sections[6]) {
+        if row.ends_with(" still missing") { continue }
+        expect strengths_in(after).has(row)
+        if rows_in(before[6]).has(row) { left_alone += 1 } else { turned_down += 1 }
+      }
+    }
+  })
+
+  expect turned_down > 20 and left_alone > 20
+}
+
 test "a huge N changes nothing, and promises no more than the ship can give" with scenarios {
   huge = "9".repeat(6000)
   with_tool(() => {

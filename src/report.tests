@@ -1,6 +1,6 @@
 // These tests read the printed report as the user would, and try what it says.
 import big { Integer }
-import ./fleet { ship_with }
+import ./fleet { amount, ship_with }
 import ./fractions { Fraction }
 import ./model { Design, bristling_design, titles }
 import ./ship_file
@@ -106,6 +106,51 @@ test "each printed strength is the force or torque that the printed throttles ma
   }
 
   expect slides > 150 and spins > 150
+}
+
+// Returns the name and the exact throttle of each thruster that fires, multiplied by `factor`.
+fn throttles_times(factor: Fraction, report: Str, title: Str) -> List<(Text, Fraction)> {
+  rows_for(report, title).map(row => {
+    [.., name, _, throttle] = row else panic("a row is too short")
+    (top, bottom) = read_throttle(throttle)
+    (copy name, Fraction(top.mul(factor.numerator), bottom.mul(factor.denominator)))
+  })
+}
+
+test "with targets, the same mixes give N or else all that they can, and the table says which" {
+  set_time_limit(120s)
+  one = Fraction(number("1"), number("1"))
+  var reached = 0, fell_short = 0
+  for seed in 0..60 {
+    design = bristling_design(u64(seed))
+    ship = ship_file.parse(design.file())
+    (force, torque) = (1 + seed % 13, 1 + seed * 2)
+    plain = report_on(ship)
+    report = report_on(ship, Targets { force: amount(force), torque: amount(torque) })
+    for at, title in titles {
+      expect is_missing(report, title) == is_missing(plain, title)
+      if is_missing(plain, title) { continue }
+
+      // The model's torques are multiplied by the ship's mass.
+      (target, unit) = if at < 6 { (force, 1) } else { (torque, design.parts.sum(part => part.0)) }
+      most = fly(design, plain, title)[at / 2]
+      needed = Fraction(most.denominator.mul_int(target * unit), most.numerator.abs())
+      factor = if needed.is_above(one) { one } else { needed }
+      expect throttles_times(one, report, title) == throttles_times(factor, plain, title)
+
+      [_, _, _, strength, _, _, _] = rows_for(report, title)[0] else panic("not a first row")
+      total = fly(design, report, title)[at / 2]
+      expect is_shown_as(total.numerator.abs(), total.denominator.mul_int(unit), strength)
+      if needed.is_above(one) {
+        fell_short += 1
+      } else {
+        expect strength == "{target}"
+        reached += 1
+      }
+    }
+  }
+
+  expect reached > 100 and fell_short > 100
 }
 
 test "each printed power is the exact throttle as a percentage" {

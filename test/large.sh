@@ -21,6 +21,9 @@ write_ship() {
 expect_steers() {
   "$PROGRAM" ship > out
   grep -qF 'It can do all 12 maneuvers' out
+  "$PROGRAM" ship --force 7 --torque 9 > out
+  [ "$(grep -c '  force 7  ' out)" = 6 ]
+  [ "$(grep -c '  torque 9  ' out)" = 6 ]
 }
 
 write_ship 2000 100 ''
