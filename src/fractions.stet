@@ -26,6 +26,19 @@ pub fn Fraction.is_above(self, other: Fraction) -> Bool {
   @numerator.mul(other.denominator).compare(other.numerator.mul(@denominator)) > 0
 }
 
+// A whole number compares with a fraction in the same way, however the fraction is written.
+pub proof fn Fraction.compares_as(self, top: Int, bottom: Int, whole: Int) {
+  require @is_ratio(top, bottom)
+  claim (@numerator.value() > whole * @denominator.value()) == (top > whole * bottom)
+}
+
+// A fraction times `whole` over itself is `whole`, however the fraction is written.
+pub proof fn Fraction.times_is_whole(self, top: Int, bottom: Int, factor: Fraction, whole: Int) {
+  require @is_ratio(top, bottom)
+  require factor.is_ratio(whole * @denominator.value(), @numerator.value())
+  claim top * factor.numerator.value() == whole * bottom * factor.denominator.value()
+}
+
 proof fn factors_are_positive(a: Int, b: Int) {
   require b >= 0, a * b > 0
   claim a > 0 and b > 0

@@ -103,9 +103,39 @@ pub fn Mix.check_pure(self, ship: Ship, maneuver: Maneuver) -> Bool {
     and Motion.all.all(motion => motion == maneuver.motion or @add_up(ship, motion).is_zero())
 }
 
+// True if the same thrusters fire in both mixes, and any two of them in the same proportion.
+pub spec fn Mix.has_proportions_of(self, other: Mix) -> Bool {
+  @shares.size == other.shares.size
+    and (every at, share in @shares { (share.value() > 0) == (other.shares[at].value() > 0) })
+    and every a in 0..@shares.size {
+      every b in 0..@shares.size {
+        @shares[a].value() * other.shares[b].value() == @shares[b].value() * other.shares[a].value()
+      }
+    }
+}
+
+pub spec fn Mix.is_multiple_of(self, other: Mix, factor: Int) -> Bool {
+  @shares.size == other.shares.size
+    and every at, share in @shares { share.value() == other.shares[at].value() * factor }
+}
+
+// Multiplying every share multiplies each force and torque alike, so those that canceled still do.
+pub proof fn Mix.totals_multiply(self, other: Mix, factor: Int, count: Int, ship: Ship) {
+  require @is_multiple_of(other, factor)
+  decreases count
+  claim every motion: Motion {
+    @total_of_first(count, ship, motion) == other.total_of_first(count, ship, motion) * factor
+  }
+
+  if count > 0 { @totals_multiply(other, factor, count - 1, ship) }
+}
+
 // Multiplies every throttle by `factor`.
 pub fn Mix.times(self, factor: Fraction) -> Mix {
   require factor.numerator.sign() > 0, factor.numerator.compare(factor.denominator) <= 0
+  claim result.full.value() == @full.value() * factor.denominator.value()
+  claim result.is_multiple_of(self, factor.numerator.value())
+  claim result.has_proportions_of(self)
 
   Mix {
     shares: @shares.map(share => share.mul(factor.numerator)),
