@@ -45,7 +45,7 @@
 - A spot's directions are in small letters, in any order, and may repeat. `push` with none after it
   is a mistake.
 - `--suggest`, `--force` and `--torque` each take a whole number above zero, written as in the file
-  and of any size.
+  and of any size. If one is given twice, the first value is ignored, even if it's a bad one.
 - The limit of 50 places also counts her thrusters' places when they stand in for spots, and holds
   even if the ship needs nothing. Without `--suggest` there's no limit.
 - A plan gains all that every choice together would, with the fewest thrusters if three or fewer can

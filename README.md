@@ -8,6 +8,7 @@ afford to lose.
     tmp/main examples/scout.ship                  # a ship that can do everything
     tmp/main examples/scout.ship --broken brake   # the same ship, once its brake has failed
     tmp/main examples/tug.ship --suggest 5        # where to add thrusters that push with 5
+    tmp/main examples/scout.ship --force 8        # every slide equally hard
 
 It exits with 0 if the ship can do all twelve maneuvers, 1 if it can't, 2 for a mistake in the file
 or the command, and 3 if the report couldn't be written. A pipe that closes early, as with `| head`,
@@ -34,11 +35,27 @@ The tug's dish makes it lopsided, so `tmp/main examples/tug.ship` eases off one 
 
 A maneuver is a slide or a spin, either way along one axis. Its mix is *pure* if it makes no other
 force, and no other turning (torque) around the balance point. The table has the strongest pure mix
-for each. Fly by the exact throttle, since a number with ~ or < is rounded. Pitch and yaw are named
-for where the nose goes, and a roll for the wing that dips.
+for each, unless you turn it down. Fly by the exact throttle, since a number with ~ or < is rounded.
+Pitch and yaw are named for where the nose goes, and a roll for the wing that dips.
 
 Pure is about force and torque, so a lopsided ship can still wobble: if its mass is spread unevenly
 around an axis, a pure torque about that axis can start it turning about another too.
+
+## How hard it slides and spins
+`--force N` sets the Strength of the slides, and `--torque N` that of the spins. Give either or
+both, each a whole number above zero. A mix keeps its thrusters and their proportions, and all of
+its throttles are turned down by one exact factor. With `--force 8`, the tug has:
+
+    Maneuver       Strength  Thruster   Power  Exact throttle
+    slide forward  force 8   left      ~83.3%  5/6
+                             right        50%  1/2
+
+No throttle can go above full power, so a maneuver that can't reach N stays at its strongest, and
+the table shows the Strength that it really has. To make them all even, pick an N that's no more
+than the weakest. For the scout, that's `--force 8 --torque 32`.
+
+Both work with `--broken` and `--suggest`. They change only the Strengths and the throttles, in the
+firing table and under "With them added".
 
 ## Which thrusters to add
 `--suggest PUSH` works out where to stick new thrusters that each push with PUSH, a whole number
@@ -60,14 +77,15 @@ about the ship as it is, and two sections follow. For examples/tug.ship and 5, t
       ...
       yaw right    torque 5
 
-Paste the new lines into your file, and you get those maneuvers at those strengths.
+Paste the new lines into your file, and you get those maneuvers at those strengths, with the same
+`--broken`, `--force` and `--torque`.
 
 - A *choice* is one place with one allowed direction. The plan gains every maneuver that all of your
   choices together would, so for one that's still missing, you need other spots.
 - If three thrusters or fewer can do that, it has the fewest that can. A larger plan has none that
   could be left out, though a different plan may be smaller.
 - No swap of one of its thrusters for another choice gains the same maneuvers and makes the weakest
-  of them stronger. Forces and torques are compared as plain numbers.
+  of them stronger. Forces and torques are compared as plain numbers, before any is turned down.
 
 ## How sure is it?
 All of the arithmetic is exact.
@@ -84,11 +102,15 @@ All of the arithmetic is exact.
 - The twelve maneuvers cover each slide and each spin, both ways.
 - Every suggested thruster is one of your choices, pushes with PUSH, and has a name that no other
   thruster in the file or the plan has.
+- `--force` brings a slide that's stronger than N to exactly N, and `--torque` a spin. Every other
+  mix stays as it is.
+- A mix that's turned down fires the same thrusters in the same proportions, is still pure, and has
+  no throttle that's negative or above full power.
 
 **Checked on every run, by checks that are proved right:**
 - No throttle is negative or above full power.
 - A pure mix moves the ship the wanted way, with exactly zero unwanted force and turning, and no
-  pure mix is stronger.
+  pure mix is stronger than it is before it's turned down.
 - A maneuver is called impossible only when no mix of the working thrusters can produce it.
 - A thruster is found to be one that you can't afford to lose exactly when losing it would make a
   possible maneuver impossible.
@@ -102,15 +124,16 @@ If the search ever proposed a wrong answer, the program would stop and print no 
 - The verdict counts the possible maneuvers, and says yes exactly when all twelve are possible.
 - The balance point's line has the exact point and the total mass.
 - A possible maneuver's firing rows name just the thrusters that its mix fires, each with its exact
-  throttle. An impossible one has no rows.
+  throttle once it's turned down. An impossible one has no rows.
+- The Strength is the one that the exact throttles beside it give.
 - Strength and Power are right to the nearest tenth, and have a ~ exactly when they're rounded.
   Anything below a tenth is <0.1.
 - The missing list has a row for each impossible maneuver and no other, and says "no thruster"
   exactly when none pushes or turns the ship that way.
 - The can't-lose list has a row for each such thruster and no other, with the maneuvers at stake.
 - "With them added" has a row for each missing maneuver and no other. It has the Strength that the
-  firing table would show for your working thrusters plus the suggested ones, or "still missing"
-  exactly when they can't do it.
+  firing table would show for your working thrusters plus the suggested ones, with the same
+  `--force` and `--torque`, or "still missing" exactly when they can't do it.
 - If the report can be written, it's all that goes to standard output, and the exit code is 0 when
   all twelve maneuvers are possible and 1 when they aren't. If it can't, the code is 3. A file or a
   name that's refused gets 2, and no report.
@@ -121,7 +144,8 @@ word spells and which names are the same. They cover the verdict, the balance po
 row named above, but not that these all get into the printed report.
 
 **Only tested:**
-- Putting the report together, with every line in its place and every row under its heading.
+- Putting the report together, with every line in its place and every row under its heading. That
+  includes handing `--force` and `--torque` on to the two tables, and changing nothing else.
 - Joining the names of the maneuvers at stake, and of the broken thrusters.
 - That the search always ends with an answer that passes the checks, that a tie goes to the least
   total throttle, and that fractions are in their lowest terms.
