@@ -102,35 +102,39 @@ All of the arithmetic is exact.
 - The twelve maneuvers cover each slide and each spin, both ways.
 - Every suggested thruster is one of your choices, pushes with PUSH, and has a name that no other
   thruster in the file or the plan has.
-- `--force` brings a slide that's stronger than N to exactly N, and `--torque` a spin. Every other
-  mix stays as it is.
+- A slide that's stronger than `--force N` is turned down to exactly N, and so is a spin that's
+  stronger than `--torque N`. Every other mix stays as it is. That the printed tables use the N that
+  you typed is only tested.
 - A mix that's turned down fires the same thrusters in the same proportions, is still pure, and has
   no throttle that's negative or above full power.
 
 **Checked on every run, by checks that are proved right:**
 - No throttle is negative or above full power.
-- A pure mix moves the ship the wanted way, with exactly zero unwanted force and turning, and no
-  pure mix is stronger than it is before it's turned down.
+- A mix that's called pure moves the ship the wanted way, with exactly zero unwanted force and
+  turning.
+- Until you turn it down, each maneuver's mix is the strongest pure one.
 - A maneuver is called impossible only when no mix of the working thrusters can produce it.
 - A thruster is found to be one that you can't afford to lose exactly when losing it would make a
   possible maneuver impossible.
 - A maneuver is "still missing" only when even all of your choices together couldn't produce it.
 - Leaving out any one suggested thruster would cost a maneuver.
 
-If the search ever proposed a wrong answer, the program would stop and print no report.
+If one of these checks ever failed, the program would stop and print no report. They wouldn't notice
+a mix that wastes throttle, or a plan that's larger or weaker than it should be.
 
-**Proved of the report, once those checks have passed:**
-- It's about the parts and the working thrusters in the text that was read.
+**Proved of the report's lines and rows, once those checks have passed:**
+- The ship that was solved has just the parts and the working thrusters in the text that was read.
 - The verdict counts the possible maneuvers, and says yes exactly when all twelve are possible.
 - The balance point's line has the exact point and the total mass.
 - A possible maneuver's firing rows name just the thrusters that its mix fires, each with its exact
-  throttle once it's turned down. An impossible one has no rows.
+  throttle, after any turning down. An impossible one has no rows.
 - The Strength is the one that the exact throttles beside it give.
 - Strength and Power are right to the nearest tenth, and have a ~ exactly when they're rounded.
   Anything below a tenth is <0.1.
 - The missing list has a row for each impossible maneuver and no other, and says "no thruster"
   exactly when none pushes or turns the ship that way.
-- The can't-lose list has a row for each such thruster and no other, with the maneuvers at stake.
+- The list of thrusters that you can't afford to lose has a row for each of them and no other, with
+  the maneuvers at stake.
 - "With them added" has a row for each missing maneuver and no other. It has the Strength that the
   firing table would show for your working thrusters plus the suggested ones, with the same
   `--force` and `--torque`, or "still missing" exactly when they can't do it.
@@ -140,12 +144,11 @@ If the search ever proposed a wrong answer, the program would stop and print no 
 
 **Where the proofs stop.** They say nothing about a run that crashes, never ends or is ended by a
 closed pipe. They take the libraries' word for where a line's words begin and end, what number a
-word spells and which names are the same. They cover the verdict, the balance point's line and each
-row named above, but not that these all get into the printed report.
+word spells and which names are the same.
 
 **Only tested:**
-- Putting the report together, with every line in its place and every row under its heading. That
-  includes handing `--force` and `--torque` on to the two tables, and changing nothing else.
+- Putting the report together: that all of the lines and rows above are printed, for the right ship
+  and under the right heading, and that `--force` and `--torque` change only the two tables.
 - Joining the names of the maneuvers at stake, and of the broken thrusters.
 - That the search always ends with an answer that passes the checks, that a tie goes to the least
   total throttle, and that fractions are in their lowest terms.
@@ -155,7 +158,8 @@ row named above, but not that these all get into the printed report.
   accepts.
 - That `--suggest` takes seconds with 50 places and 100 thrusters.
 - Which name goes with which maneuver, such as "pitch up".
-- Reading the command line, opening the file, and what each complaint says.
+- Reading the command line, which includes refusing a bad N or PUSH.
+- Opening the file, and what each complaint says.
 
 The tests compare the reports on small ships with a brute-force model. For larger ones they fly the
 printed tables, and work out each Strength and Power again from the printed throttles. They
