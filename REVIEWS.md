@@ -30,3 +30,34 @@ Each of these is as README.md or NOTES.md says, but could hurt a user.
 
 You've already settled two others, which still hold: a lopsided ship wobbles under a pure torque, and
 `--broken main` leaves a `main` with a zero-width space firing.
+
+## 2027-01-07, at b84b304: no bug found
+
+### What I tried
+I looked where the review above didn't. The answers were checked by a new, separate exact solver.
+- **Plans at the limit.** 1,358 ships with 50 places, up to 300 choices and a broken thruster. Each
+  plan kept its promises, had no thruster to spare, and stood up to every swap. Each plan of two or
+  three was also compared with every plan that's one smaller. In 3,339 more, I took three thrusters
+  off a ship that steers and hid their places among 50. The plan always mended it with three or fewer.
+- **Larger ships and numbers.** 3,473 ships of 15 to 80 thrusters, including mirrored, nearly flat
+  and nearly one-way ones, and 1,063 with numbers next to powers of two from 2^31 to 2^256. The
+  Strengths, Powers, least total throttle and both lists were right, and every mix was pure, in range
+  and in its lowest terms, with and without `--force` and `--torque`.
+- **Odd input.** Names that look like keywords, options or lists (`push`, `--help`, `a,b`), in the
+  file and after `--broken`. Names that look alike. One place spelled with `0`, `-0` and `+00`, at
+  the limit of 50. Numbers such as `1,000`, `1e3` and `−5`. Odd file names, typing at a terminal, and
+  slow pipes on either side.
+- **Speed.** A million parts, 200,000 spot lines, 2,000 broken thrusters, thousands of copies of a
+  few thrusters, and rings with PUSH from 1 to a billion each took under 2 s. 20,000 thrusters took
+  11 s, and 100 thrusters with 1,000-digit numbers took 31 s.
+
+### For the owner to decide
+Both follow the rules that you gave for `--suggest`, but could hurt a user. The four above still stand.
+1. **The order of the spot lines can make the weakest gain 43 times weaker.** With
+   `part hull mass 1 at 0 0 0`, spots at `5 4 -5`, `-5 5 -5` and `4 -4 4`, and `--suggest 5`, the plan
+   has 7 thrusters and its weakest gain is 1/9, shown as `force ~0.1`. List the spots in reverse, and
+   7 thrusters give at least 81/17, or `force ~4.8`. No single swap improves the first plan, and the
+   report doesn't say that a much stronger one may exist.
+2. **With no spot line, the plan may be one that she can't build.**
+   `examples/scout.ship --broken brake --suggest 10` puts the new thruster at `5 -1 0`, where
+   `nose-right` already is, though the broken brake's own place gives the same force of 10.
