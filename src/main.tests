@@ -365,6 +365,52 @@ test "suggests several thrusters at one place, with names that are free" with sc
   expect_suggestion(input, "9", sections, "--broken new-1")
 }
 
+const caveat = "  # A better plan may exist. Try other spot lines, or another order."
+
+test "a plan that another order of her spots would beat says so" with scenarios {
+  input = """
+    part hull mass 1 at 0 0 0
+    spot at 5 4 -5
+    spot at -5 5 -5
+    spot at 4 -4 4
+    """
+  with_tool(() => {
+    expect run_command("- --suggest 5", input: input).stdout
+      .contains("\n{caveat}\n\nWith them added\n")
+  })
+}
+
+test "a plan of two thrusters says that a better one may exist" with scenarios {
+  input = """
+    {probe}
+    thruster brake at 3 0 0 push -5 0 0
+    thruster spare at -3 0 0 push 1 0 0
+    spot at 0 2 0 push right
+    spot at 0 -2 0 push left
+    """
+  sections = """
+    Thrusters to add
+      thruster new-1 at 0 2 0 push 0 -3 0
+      thruster new-2 at 0 -2 0 push 0 3 0
+      # A better plan may exist. Try other spot lines, or another order.
+
+    With them added
+      slide back   still missing
+      slide left   force 3
+      slide right  force 3
+      slide up     still missing
+      slide down   still missing
+      roll right   still missing
+      roll left    still missing
+      pitch down   still missing
+      pitch up     still missing
+      yaw left     still missing
+      yaw right    still missing
+
+    """
+  expect_suggestion(input, "3", sections, "--broken brake --broken spare")
+}
+
 test "suggests nothing for a ship that can do everything" with scenarios {
   sections = """
     Thrusters to add
