@@ -495,6 +495,42 @@ test "pasting the suggested lines keeps every promise, and each of them is neede
   expect suggested > 100 and gained > 100 and out_of_reach > 100
 }
 
+// Returns the lines under "Thrusters to add", and the weakest Strength that they promise.
+fn plan_in(report: Str) -> (List<Text>, F64?) {
+  [.., to_add, with_them] = report.split_text("\n\n").list() else panic("a section is missing")
+  strengths = rows_in(with_them)
+    .filter(row => not row.ends_with(" still missing"))
+    .map(row => row.words().list()[3].trim_chars(rounding).to_float() else panic("not a Strength"))
+  (to_add.lines()[1..].map(line => Text(line)), strengths.min_by(it => it))
+}
+
+const rounding = ascii_set("~<")
+
+test "a plan is as good in another order of the spots, or else it has the caveat" with scenarios {
+  set_time_limit(120s)
+  var by_size = List.filled(3, 0), differed = 0
+  with_tool(() => {
+    for seed in 0..120 {
+      design = random_design(u64(seed)).file()
+      spots = random_spots(seed, 3).0.lines().map(line => Text(line))
+      (lines, weakest) =
+        plan_in(run_command("- --suggest 3", input: design + spots.join("\n")).stdout)
+      (rival, rival_weakest) =
+        plan_in(run_command("- --suggest 3", input: design + spots.reversed().join("\n")).stdout)
+      if rival.size != lines.size or rival_weakest != weakest {
+        expect lines.last() == caveat
+        differed += 1
+      }
+
+      size = lines.count(line => line.starts_with("  thruster "))
+      expect lines[size..] == if size == 0 { ["  none"] } else if size == 1 { [] } else { [caveat] }
+      by_size[min(size, 2)] += 1
+    }
+  })
+
+  expect by_size.all(count => count >= 10) and differed > 0
+}
+
 test "a bad spot, a bad push or too many places gets a message and no report" with scenarios {
   spots = List.filled_by(51, x => "\nspot at {x} 0 0").join("")
   with_tool(() => {
