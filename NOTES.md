@@ -14,8 +14,8 @@
 4. The balance point is exactly where my parts balance, and turning is measured around it.
 5. A thruster is listed as one that I can't afford to lose exactly when losing it costs a maneuver.
 6. A line that can't be understood is pointed out to me, and is never skipped or guessed at.
-7. If I add the suggested lines to my file and run it with the same broken thrusters, `--force` and
-   `--torque`, it's accepted, and I get exactly the maneuvers and strengths that I was promised.
+7. If I paste every line of a plan into my file and run it with the same broken thrusters, `--force`
+   and `--torque`, it's accepted, and I get exactly the maneuvers and strengths that I was promised.
 8. A maneuver is "still missing" only when even all my choices together couldn't produce it.
 9. Every suggested thruster is one of my choices, and is needed.
 10. The Strength that I'm shown is what the throttles beside it really give.

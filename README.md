@@ -77,8 +77,8 @@ about the ship as it is, and two sections follow. For examples/tug.ship and 5, t
       ...
       yaw right    torque 5
 
-Paste the new lines into your file, and you get those maneuvers at those strengths, with the same
-`--broken`, `--force` and `--torque`.
+Paste all of the new lines into your file, and you get those maneuvers at those strengths, with the
+same `--broken`, `--force` and `--torque`.
 
 - A *choice* is one place with one allowed direction. The plan gains every maneuver that all of your
   choices together would, so for one that's still missing, you need other spots.
@@ -86,6 +86,10 @@ Paste the new lines into your file, and you get those maneuvers at those strengt
   could be left out, though a different plan may be smaller.
 - No swap of one of its thrusters for another choice gains the same maneuvers and makes the weakest
   of them stronger. Forces and torques are compared as plain numbers, before any is turned down.
+- A plan of two or more may not be the strongest, and the order of the lines in your file can change
+  it. So it always ends with this comment, which you can paste too:
+
+      # A better plan may exist. Try other spot lines, or another order.
 
 ## How sure is it?
 All of the arithmetic is exact.
@@ -155,7 +159,7 @@ word spells and which names are the same.
 - That 4,000 thrusters take seconds, in several layouts and orders.
 - That a plan has the fewest thrusters when three or fewer will do, and that no swap strengthens it.
 - The order and the numbering of the suggested thrusters, and writing them as lines that your file
-  accepts.
+  accepts, with the comment after two or more.
 - That `--suggest` takes seconds with 50 places and 100 thrusters.
 - Which name goes with which maneuver, such as "pitch up".
 - Reading the command line, which includes refusing a bad N or PUSH.

@@ -316,6 +316,7 @@ test "suggests three thrusters in the order of her spots" with scenarios {
       thruster new-1 at 0 2 0 push 0 3 0
       thruster new-2 at 2 -2 0 push -3 0 0
       thruster new-3 at -3 2 0 push 0 -3 0
+      # A better plan may exist. Try other spot lines, or another order.
 
     With them added
       slide back   force 3
@@ -347,6 +348,7 @@ test "suggests several thrusters at one place, with names that are free" with sc
       thruster new-5 at 1 1 1 push 0 9 0
       thruster new-6 at 1 1 1 push 0 -9 0
       thruster new-7 at 1 1 1 push 0 0 -9
+      # A better plan may exist. Try other spot lines, or another order.
 
     With them added
       slide forward  force 9
@@ -466,7 +468,8 @@ test "pasting the suggested lines keeps every promise, and each of them is neede
       [_, _, _, _, _, to_add, with_them] =
         report.split_text("\n\n").list() else panic("a section is missing")
       lines = to_add.lines()[1..].filter(line => line != "  none")
-      expect lines.all(line => allowed.any(choice => line.ends_with(" {choice}")))
+      thrusters = lines.filter(line => line != caveat)
+      expect thrusters.all(line => allowed.any(choice => line.ends_with(" {choice}")))
 
       after = run_command(command, input: file + lines.join("\n")).stdout
       expect titles_in(with_them) == missing_in(report)
@@ -480,13 +483,13 @@ test "pasting the suggested lines keeps every promise, and each of them is neede
       expect missing_in(after) == still_missing
       expect missing_in(run_command(command, input: file + everything).stdout) == still_missing
 
-      for line in lines {
+      for line in thrusters {
         others = lines.filter(other => other != line).join("\n")
         expect missing_in(run_command(command, input: file + others).stdout).size
           > still_missing.size
       }
 
-      suggested += lines.size
+      suggested += thrusters.size
       gained += missing_in(report).size - still_missing.size
       out_of_reach += still_missing.size
     }

@@ -189,6 +189,17 @@ fn thruster_line(thruster: Thruster) -> Text {
   "thruster {thruster.name} at {coordinates(thruster.place)} push {coordinates(thruster.push)}"
 }
 
+// One thruster has been compared with every other choice, but a larger plan only with its swaps.
+// The caveat is a comment, so that she can paste it along with the rest.
+fn plan_rows(plan: Plan) -> List<List<Text>> {
+  var rows: List<List<Text>> = plan.added.map(thruster => [thruster_line(thruster)])
+  if plan.added.size >= 2 {
+    rows.push(["# A better plan may exist. Try other spot lines, or another order."])
+  }
+
+  rows
+}
+
 fn promise_row(fitted: Survey, maneuver: Maneuver, targets: Targets) -> List<Text> {
   claim result.size == 2 and result[0] == maneuver.title
   claim (result[1] == "still missing") == not can_do(fitted.ship, maneuver)
@@ -214,7 +225,7 @@ fn promise_rows(survey: Survey, plan: Plan, targets: Targets) -> List<List<Text>
 
 fn plan_sections(survey: Survey, plan: Plan, targets: Targets) -> List<Text> {
   [
-    "Thrusters to add\n{indented_table(plan.added.map(thruster => [thruster_line(thruster)]))}",
+    "Thrusters to add\n{indented_table(plan_rows(plan))}",
     "With them added\n{indented_table(promise_rows(survey, plan, targets))}",
   ]
 }

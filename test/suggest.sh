@@ -26,7 +26,7 @@ expect_plan() {
   cat > "$1"
   (ulimit -t 20; "$PROGRAM" "$1" --suggest 500 > "$1.out") || true
   [ "$(grep -c '^  thruster new-' "$1.out")" -gt 3 ] || { echo "$1: no plan in time"; return 1; }
-  grep '^  thruster new-' "$1.out" | cat "$1" - | "$PROGRAM" - > "$1.after" || {
+  sed '1,/^Thrusters to add$/d; /^$/,$d' "$1.out" | cat "$1" - | "$PROGRAM" - > "$1.after" || {
     echo "$1: with the plan added, got: $(head -n 1 "$1.after")"
     return 1
   }
