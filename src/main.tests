@@ -274,6 +274,35 @@ test "suggests a stand-in for a broken thruster, at the best of her own places" 
   expect_suggestion(scout, "4", sections, "--broken nose-top")
 }
 
+test "suggests the broken brake's place, and not a working thruster's that's as good"
+    with scenarios {
+  sections = """
+    Thrusters to add
+      thruster new-1 at 6 0 0 push -10 0 0
+
+    With them added
+      slide back  force 10
+
+    """
+  expect_suggestion(scout, "10", sections, "--broken brake")
+}
+
+test "suggests a broken jet's own place, where it wins back five maneuvers" with scenarios {
+  sections = """
+    Thrusters to add
+      thruster new-1 at -3 5 -1 push 0 0 4
+
+    With them added
+      slide forward  force 40
+      slide right    force 8
+      slide up       force ~10.8
+      roll right     torque 40
+      pitch down     torque 32
+
+    """
+  expect_suggestion(scout, "4", sections, "--broken left-bottom")
+}
+
 test "suggests one thruster where one will do" with scenarios {
   input = """
     {probe}
