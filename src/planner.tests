@@ -5,9 +5,10 @@ import random
 import ./choices { Choice }
 import ./fractions { Fraction }
 import ./model { bristling_design, random_design }
+import ./plans { Plan }
 import ./ship_file
 import ./ships { Thruster }
-import ./solver { solve }
+import ./solver { Survey, solve }
 import ./spots { Direction }
 import ./vectors { Vector }
 
@@ -110,4 +111,56 @@ test "no swap strengthens a plan's weakest gain" {
   }
 
   expect weaker > 300  // The random plans do have rivals.
+}
+
+// Returns a ship with no spot line, and the names of its broken thrusters. The grid is small, so
+// that many plans tie, and a broken thruster often shares its place with a working one.
+fn random_wreck(seed: Int) -> (Ship, List<Text>) {
+  var rng = random.new(u64(seed)), file = "part hull mass 1 at 0 0 0\n", broken = List<Text>()
+  for number in 0..2 + rng.below(12) {
+    place = "{rng.below(5) - 2} {rng.below(3) - 1} {rng.below(1 + seed % 2)}"
+    push = Direction.all[rng.below(6)].unit().times(Integer.from_int(rng.below(4)))
+    file.add("thruster t{number} at {place} push {push.x} {push.y} {push.z}\n")
+    if rng.below(3) == 0 { broken.push("t{number}") }
+  }
+
+  (ship_file.parse(file), broken)
+}
+
+test "with no spot line, no swap is stronger, and none from a taken place to a free one is equal" {
+  set_time_limit(120s)
+  var stayed_taken = 0, tied_while_free = 0
+  for seed in 0..200 {
+    (design, broken) = random_wreck(seed)
+    (ship, push) = (design.without(broken), Integer.from_int(1 + seed % 5))
+    offered = Set.of(design.thrusters.map(thruster => thruster.place))
+      .keys()
+      .flat_map(
+        place => Direction.all.map(direction => Choice { place, direction }.thruster("new", push))
+      )
+    is_taken = offered.map(new => ship.thrusters.any(working => working.place == new.place))
+    plan = Plan.of(design, Survey.of(ship), push).added.map(new => {
+      offered.find_where(choice => choice.place == new.place and choice.push == new.push)
+        else panic("it isn't one of her choices")
+    })
+
+    puzzle = Puzzle { ship, offered }
+    goals = puzzle.goals()
+    if goals.is_empty() { continue }
+    ours = puzzle.weakest_gain(plan, goals) else panic("the plan misses a goal")
+    for at, chosen in plan {
+      for choice in puzzle.everything().filter(choice => not plan.has(choice)) {
+        rival = puzzle.weakest_gain(plan[..at] + plan[at + 1..] + [choice], goals) else continue
+        expect not rival.is_above(ours)
+        if is_taken[chosen] and not is_taken[choice] {
+          expect ours.is_above(rival)
+          stayed_taken += 1
+        }
+
+        if not is_taken[chosen] and is_taken[choice] and rival == ours { tied_while_free += 1 }
+      }
+    }
+  }
+
+  expect stayed_taken > 20 and tied_while_free > 20
 }
