@@ -20,6 +20,8 @@
 9. Every suggested thruster is one of my choices, and is needed.
 10. The Strength that I'm shown is what the throttles beside it really give.
 11. Setting a strength never changes which thrusters fire for a maneuver, or their proportions.
+12. With no spot line, a new thruster sits on a working one only if no swap to a free place does as
+    well.
 
 ## Other rules
 - Pure is about force, and torque around the balance point, and not about the motion that follows.
@@ -51,6 +53,8 @@
 - A plan gains all that every choice together would, with the fewest thrusters if three or fewer can
   do it, and otherwise with none to spare. No swap of one thruster strengthens its weakest gain.
   That goes by the strongest mixes, whatever `--force` and `--torque` say.
+- A working thruster takes its place even if it has no push, or a broken one is there too. A
+  suggested thruster doesn't take one, so several can share a free place.
 - Suggested thrusters go in the order of the lines that first offer them, and within a line in the
   order forward, back, left, right, up, down.
 - They're named new-1, new-2 and so on, skipping the file's thrusters' names, broken or not, in any

@@ -86,6 +86,10 @@ same `--broken`, `--force` and `--torque`.
   could be left out, though a different plan may be smaller.
 - No swap of one of its thrusters for another choice gains the same maneuvers and makes the weakest
   of them stronger. Forces and torques are compared as plain numbers, before any is turned down.
+- With no spot line, a place is *taken* if a working thruster of yours is there. No swap of one
+  thruster from a taken place to a free one gains the same maneuvers with an equal weakest gain. The
+  rules above come first, so a taken place that's stronger still wins. To keep a place clear, use
+  spot lines.
 - A plan of two or more may not be the strongest, and the order of the lines in your file can change
   it. So it always ends with this comment, which you can paste too:
 
@@ -158,6 +162,7 @@ word spells and which names are the same.
   total throttle, and that fractions are in their lowest terms.
 - That 4,000 thrusters take seconds, in several layouts and orders.
 - That a plan has the fewest thrusters when three or fewer will do, and that no swap strengthens it.
+- That with no spot line, no swap from a taken place to a free one does as well.
 - The order and the numbering of the suggested thrusters, and writing them as lines that your file
   accepts, with the comment after two or more.
 - That `--suggest` takes seconds with 50 places and 100 thrusters.

@@ -77,6 +77,12 @@ pub fn offered_by(design: Ship) -> List<Choice> {
   choices
 }
 
+// True if there's room for this choice on `ship`, which has only her working thrusters. A spot line
+// is her word that there is.
+pub fn Choice.is_free(self, ship: Ship) -> Bool {
+  not ship.spots.is_empty() or ship.thrusters.all(thruster => thruster.place != @place)
+}
+
 // True if the thruster is at this choice's place, and pushes its way with this force.
 pub spec fn Choice.is_taken_by(self, thruster: Thruster, push: Int) -> Bool {
   force = (thruster.push.value(:x), thruster.push.value(:y), thruster.push.value(:z))

@@ -51,3 +51,25 @@ test "new names skip her thrusters' names in any capitals, but not her parts' na
   )
   expect new_names(design, 3) == ["new-2", "new-4", "new-5"]
 }
+
+// The x of each place that has room, with these thrusters broken.
+fn free_places(lines: Str, broken: [Text]) -> List<Text> {
+  design = ship_file.parse("{hull}{lines}")
+  ship = design.without(broken)
+  Set.of(
+    offered_by(design).filter(choice => choice.is_free(ship)).map(choice => "{choice.place.x}")
+  ).keys()
+}
+
+test "any working thruster takes its place, unless her file has spot lines" {
+  thrusters = """
+    thruster a at 1 0 0 push 1 0 0
+    thruster b at +01 -0 0 push 0 1 0
+    thruster dummy at 2 0 0 push 0 0 0
+    thruster c at 3 0 0 push 1 0 0
+    """
+  expect free_places(thrusters, []) == []
+  expect free_places(thrusters, ["a", "c"]) == ["3"]
+  expect free_places(thrusters, ["a", "b"]) == ["1"]
+  expect free_places("{thrusters}\nspot at 1 0 0\nspot at 4 0 0", []) == ["1", "4"]
+}

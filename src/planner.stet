@@ -18,9 +18,13 @@ type Need { helps: List<Bool> }
 // No plan's weakest gain is above `base`, plus the extras of its choices, all divided by `divisor`.
 type Ceiling { base: Integer, extras: List<Integer>, divisor: Integer }
 
+// A strength that a plan's weakest gain has to beat, or only to match if a tie is allowed.
+type Bar { strength: Fraction, allows_tie: Bool = false }
+
 type Planner {
   ship: read Ship,
   choices: [Effect],
+  is_free: [Bool],   // for each choice, whether there's room at its place
   order: List<Int>,  // in which the choices are tried
   goals: List<Maneuver>,
   needs: List<Need> = [],
@@ -35,8 +39,13 @@ fn Ceiling.total(self, plan: [Int]) -> Integer {
   total
 }
 
-fn Ceiling.is_above(self, plan: [Int], strength: Fraction) -> Bool {
-  @total(plan).mul(strength.denominator).compare(strength.numerator.mul(@divisor)) > 0
+fn Bar.is_cleared_by(self, top: Integer, bottom: Integer) -> Bool {
+  order = top.mul(@strength.denominator).compare(@strength.numerator.mul(bottom))
+  order > 0 or (order == 0 and @allows_tie)
+}
+
+fn Ceiling.rules_out(self, plan: [Int], bar: Bar) -> Bool {
+  not bar.is_cleared_by(@total(plan), @divisor)
 }
 
 fn Planner.effects_with(self, plan: [Int]) -> List<Effect> {
@@ -130,17 +139,15 @@ fn at_least_zero(take score: Integer) -> Integer {
   if score.negative { Integer.from_int(0) } else { score }
 }
 
-// Returns the plan's weakest gain, or none if that's no stronger than `to_beat`.
-fn Planner.weakest_gain(edit self, plan: [Int], to_beat: Fraction) -> Fraction? {
+// Returns the plan's weakest gain, or none if that doesn't clear the bar.
+fn Planner.weakest_gain(edit self, plan: [Int], bar: Bar) -> Fraction? {
   if @needs.any(need => not need.is_met_by(plan)) { return none }
-  if @ceilings.find_last_where(ceiling => not ceiling.is_above(plan, to_beat)) is not none {
-    return none
-  }
+  if @ceilings.find_last_where(ceiling => ceiling.rules_out(plan, bar)) is not none { return none }
 
   var weakest: Fraction? = none
   for at, goal in copy @goals {
     strength = @strength(plan, goal)
-    if not strength.is_above(to_beat) {
+    if not bar.is_cleared_by(strength.numerator, strength.denominator) {
       @goals.swap(0, at)
       return none
     }
@@ -152,17 +159,21 @@ fn Planner.weakest_gain(edit self, plan: [Int], to_beat: Fraction) -> Fraction? 
   weakest
 }
 
+// Returns the bar that's set by a plan which reaches the goals.
+fn Planner.bar_of(edit self, plan: [Int], allows_tie: Bool) -> Bar {
+  nothing = Bar { strength: Fraction(Integer.from_int(0), Integer.from_int(1)) }
+  strength = @weakest_gain(plan, nothing) else panic("the plan reaches the goals")
+  Bar { strength, allows_tie }
+}
+
 // Tries each swap once, and keeps those that strengthen the weakest gain. Returns true if any did.
 fn Planner.strengthen(edit self, edit plan: List<Int>) -> Bool {
-  nothing = Fraction(Integer.from_int(0), Integer.from_int(1))
-  var weakest = @weakest_gain(plan, nothing) else panic("the plan reaches the goals")
-
-  var has_changed = false
+  var bar = @bar_of(plan, allows_tie: false), has_changed = false
   for at in 0..plan.size {
     for choice in copy @order {
       if plan.has(choice) { continue }
       swapped = plan[..at] + [choice] + plan[at + 1..]
-      weakest = @weakest_gain(swapped, weakest) else continue
+      bar.strength = @weakest_gain(swapped, bar) else continue
       plan[at] = choice
       has_changed = true
     }
@@ -171,8 +182,25 @@ fn Planner.strengthen(edit self, edit plan: List<Int>) -> Bool {
   has_changed
 }
 
+// Makes one swap from a taken place to a free one that does as well. Returns false if there's none.
+fn Planner.move_to_free_place(edit self, edit plan: List<Int>) -> Bool {
+  if plan.all(choice => @is_free[choice]) { return false }
+  bar = @bar_of(plan, allows_tie: true)
+  for at in 0..plan.size {
+    if @is_free[plan[at]] { continue }
+    for choice in copy @order {
+      if plan.has(choice) or not @is_free[choice] { continue }
+      if @weakest_gain(plan[..at] + [choice] + plan[at + 1..], bar) is none { continue }
+      plan[at] = choice
+      return true
+    }
+  }
+
+  false
+}
+
 // Proposes a plan that makes the goals possible, as all the choices together have to.
-pub fn propose(ship: Ship, choices: [Effect], goals: List<Maneuver>) -> List<Int> {
+pub fn propose(ship: Ship, choices: [Effect], is_free: [Bool], goals: List<Maneuver>) -> List<Int> {
   if goals.is_empty() { return [] }
 
   // In her own order, each choice could be a little better than the last, and have to be solved.
@@ -180,13 +208,14 @@ pub fn propose(ship: Ship, choices: [Effect], goals: List<Maneuver>) -> List<Int
   var order = List.filled_by(choices.size, choice => choice), rng = random.new(0)
   rng.shuffle(edit order)
 
-  var planner = Planner { ship, choices, order, goals }
+  var planner = Planner { ship, choices, is_free, order, goals }
   var plan = planner.first_plan()
 
   // A swap can leave a choice spare, and dropping that can make another swap worthwhile. This ends,
-  // since each round makes the plan smaller, or else stronger.
+  // since each round makes the plan smaller, or else stronger, or else leaves a taken place.
   loop {
     planner.trim(edit plan)
-    if not planner.strengthen(edit plan) { return plan.sorted() }
+    if planner.strengthen(edit plan) { continue }
+    if not planner.move_to_free_place(edit plan) { return plan.sorted() }
   }
 }

@@ -44,7 +44,8 @@ fn Puzzle.goals(self) -> List<Maneuver> {
 }
 
 fn Puzzle.plan(self) -> List<Int> {
-  propose(@ship, @fitted(@everything()).effects[@ship.effects.size..], @goals())
+  is_free = List.filled(@offered.size, true)
+  propose(@ship, @fitted(@everything()).effects[@ship.effects.size..], is_free, @goals())
 }
 
 fn Puzzle.reaches(self, plan: [Int], goals: [Maneuver]) -> Bool {

@@ -96,7 +96,8 @@ pub fn Plan.of(design: Ship, before: Survey, push: Integer) -> Plan {
   offered = offered_by(design)
   loaded = ship.plus(thrusters_for(offered, design, push))
   goals = before.missing().filter(maneuver => is_possible(loaded, maneuver))
-  proposal = planner.propose(ship, loaded.effects[ship.effects.size..], goals)
+  is_free = offered.map(choice => choice.is_free(ship))
+  proposal = planner.propose(ship, loaded.effects[ship.effects.size..], is_free, goals)
 
   added = thrusters_for(proposal.map(at => offered[at]), design, push)
   survey = Survey.of(ship.plus(added))

@@ -21,12 +21,12 @@ ship() {
 }
 
 # Expects a plan for the ship on standard input within 20 s of CPU time, and that the ship can do
-# everything once the plan is pasted in.
+# everything once the plan is pasted in. $2 has any options for both runs.
 expect_plan() {
   cat > "$1"
-  (ulimit -t 20; "$PROGRAM" "$1" --suggest 500 > "$1.out") || true
+  (ulimit -t 20; "$PROGRAM" "$1" ${2-} --suggest 500 > "$1.out") || true
   [ "$(grep -c '^  thruster new-' "$1.out")" -gt 3 ] || { echo "$1: no plan in time"; return 1; }
-  sed '1,/^Thrusters to add$/d; /^$/,$d' "$1.out" | cat "$1" - | "$PROGRAM" - > "$1.after" || {
+  sed '1,/^Thrusters to add$/d; /^$/,$d' "$1.out" | cat "$1" - | "$PROGRAM" - ${2-} > "$1.after" || {
     echo "$1: with the plan added, got: $(head -n 1 "$1.after")"
     return 1
   }
@@ -44,3 +44,8 @@ ship 'a = any(); b = any(); c = any(); d = any(); put(a, b, a + 2 * b, c, d, c +
 
 ship 'put(-50, any(), any(), 9, 0, 0)' "$curve" | expect_plan bank
 ship 'a = any(); put(3, 1, 4, a, 2 * a, -3 * a)' "$curve" | expect_plan line
+
+# With no spot line, her thrusters are two to a place on a grid, and every other place is free.
+broken=$(awk 'BEGIN { for (i = 0; i < 100; i += 2) print "--broken t" i }')
+ship 'p = i % 50; put(p % 5 - 2, int(p / 5) % 5 - 2, int(p / 25), 9, 0, 0)' '' |
+  expect_plan grid "$broken"
