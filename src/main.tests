@@ -806,6 +806,19 @@ test "a bad N gets a complaint that names its option, and no report" with scenar
   })
 }
 
+test "an option that takes a number is refused if it's given twice" with scenarios {
+  with_tool(() => {
+    for option in ["--force", "--torque", "--suggest"] {
+      for first in ["abc", "0", "5", "8"] {
+        for again in ["{option} 8", "{option}=8", "-b left {option} 8", "{option} abc"] {
+          ran = run_command("{option} {first} probe {again}")
+          expect ran.exit_code == 2 and ran.stdout == "" and ran.stderr.contains(option)
+        }
+      }
+    }
+  })
+}
+
 test "the help shows how to write a ship" with scenarios {
   with_tool(() => {
     help = run_command("--help").stdout
