@@ -22,6 +22,7 @@
 11. Setting a strength never changes which thrusters fire for a maneuver, or their proportions.
 12. With no spot line, a new thruster sits on a working one only if no swap to a free place does as
     well.
+13. No number on my command line is ignored.
 
 ## Other rules
 - Pure is about force, and torque around the balance point, and not about the motion that follows.
@@ -47,7 +48,7 @@
 - A spot's directions are in small letters, in any order, and may repeat. `push` with none after it
   is a mistake.
 - `--suggest`, `--force` and `--torque` each take a whole number above zero, written as in the file
-  and of any size. If one is given twice, the first value is ignored, even if it's a bad one.
+  and of any size. Giving one of them more than once is a mistake, whatever the values.
 - The limit of 50 places also counts her thrusters' places when they stand in for spots, and holds
   even if the ship needs nothing. Without `--suggest` there's no limit.
 - A plan gains all that every choice together would, with the fewest thrusters if three or fewer can

@@ -43,8 +43,8 @@ around an axis, a pure torque about that axis can start it turning about another
 
 ## How hard it slides and spins
 `--force N` sets the Strength of the slides, and `--torque N` that of the spins. Give either or
-both, each a whole number above zero. A mix keeps its thrusters and their proportions, and all of
-its throttles are turned down by one exact factor. With `--force 8`, the tug has:
+both, once each, as a whole number above zero. A mix keeps its thrusters and their proportions, and
+all of its throttles are turned down by one exact factor. With `--force 8`, the tug has:
 
     Maneuver       Strength  Thruster   Power  Exact throttle
     slide forward  force 8   left      ~83.3%  5/6
@@ -59,7 +59,7 @@ firing table and under "With them added".
 
 ## Which thrusters to add
 `--suggest PUSH` works out where to stick new thrusters that each push with PUSH, a whole number
-above zero. Say where there's room with spot lines:
+above zero that you give once. Say where there's room with spot lines:
 
     spot at 2 1 0                            # may push forward, back, left, right, up or down
     spot at -3 5 0 push up down              # only these, to keep flames off the hull
@@ -167,7 +167,7 @@ word spells and which names are the same.
   accepts, with the comment after two or more.
 - That `--suggest` takes seconds with 50 places and 100 thrusters.
 - Which name goes with which maneuver, such as "pitch up".
-- Reading the command line, which includes refusing a bad N or PUSH.
+- Reading the command line, which includes refusing a bad or repeated N or PUSH.
 - Opening the file, and what each complaint says.
 
 The tests compare the reports on small ships with a brute-force model. For larger ones they fly the

@@ -124,7 +124,7 @@ fn main() -> u8 {
     result == 2 and io.printed() == []
   }
 
-  options = cli.read<Options>("steer") catch e { return cli.report(e) }
+  options = cli.read<Options>("steer", reject_repeats: true) catch e { return cli.report(e) }
   input = io.reader_or_stdin(options.file.path()).read_all() catch e {
     return complain(:bad_input, "{e}")
   }
