@@ -250,6 +250,25 @@ test "bad input gets a message and no report" with scenarios {
   })
 }
 
+test "a complaint gives the code of a byte order mark that's on a later line" with scenarios {
+  input = "part hull mass 1 at 0 0 0\n\u{feff}thruster jet at 0 0 0 push 1 0 0\n"
+  with_tool(() => {
+    expect run_command("-", input: input) == refusal(
+      "line 2: a line starts with part, thruster or spot, but this one starts with \u{feff}thruster"
+        + " (this line has an invisible character, U+FEFF)"
+    )
+  })
+}
+
+test "a complaint gives the code of a zero-width space in a broken thruster's name" with scenarios {
+  with_tool(() => {
+    expect run_command("probe --broken 'left\u{200b}'") == refusal(
+      "--broken: there's no thruster called left\u{200b}"
+        + " (this name has an invisible character, U+200B)"
+    )
+  })
+}
+
 // Expects the report and the exit code that she'd get without --suggest, and then these sections.
 fn expect_suggestion(input: [u8], push: Str, sections: Str, options: Str = "") {
   with_tool(() => {
