@@ -33,6 +33,8 @@
 - Losing a thruster counts only if a maneuver goes, and not if it just gets weaker.
 - A working thruster is one that isn't named as broken.
 - Invisible characters count in a name, so `main` with a zero-width space isn't `main`.
+- Invisible means what Unicode calls default ignorable. A byte order mark at the very start of a file
+  is skipped, and doesn't count. A line that isn't UTF-8 is still searched for one that does.
 - Only the first mistake in a file is reported, and then there's no report.
 - A line ends with LF or CR LF. Any other line break in a comment, such as a lone CR, is a mistake
   if text follows it, since that text would look like a line of its own.

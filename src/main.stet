@@ -131,7 +131,7 @@ fn main() -> u8 {
 
   design = ship_file.parse(input) catch problem { return complain(:bad_input, problem.message()) }
   ship = design.without(options.broken) catch e {
-    return complain(:bad_input, "--broken: there's no thruster called {e.name}")
+    return complain(:bad_input, "--broken: {e.message()}")
   }
 
   broken = design.thrusters_called(options.broken)

@@ -8,6 +8,7 @@ import ./file_format {
   number_in, part_from, part_on, parts_in, spot_from, spot_on, spots_in, thruster_from, thruster_on,
   thrusters_in, vector_in,
 }
+import ./invisible
 import ./ships { Ship, Thruster }
 import ./spots { Direction, Spot }
 import ./vectors { Vector }
@@ -25,7 +26,8 @@ pub type Mistake =
   | unprintable_name
   | repeated_name(Text)
 
-pub type Problem = on_line(number: Int, Mistake) | weightless
+// `unseen` is the line's first invisible character, if it has one before any comment.
+pub type Problem = on_line(number: Int, Mistake, unseen: Char?) | weightless
 
 fn Mistake.message(self) -> Text {
   match self {
@@ -48,7 +50,8 @@ fn Mistake.message(self) -> Text {
 
 pub fn Problem.message(self) -> Text {
   match self {
-    :on_line(number, mistake) => "line {number}: {mistake.message()}"
+    :on_line(number, mistake, unseen) =>
+      "line {number}: {mistake.message()}{invisible.remark("line", unseen)}"
     :weightless => "the ship weighs nothing, so add a line like this: part hull mass 40 at 0 0 0"
   }
 }
@@ -190,7 +193,7 @@ pub fn parse(input: [u8]) -> Ship {
 
   // Otherwise the complaint is about the first bad line, or there's none and the ship has no mass.
   claim if fails :weightless { are_valid(lines) }
-  claim if fails :on_line(number, _) {
+  claim if fails :on_line(number, _, _) {
     1 <= number <= lines.size and are_valid(lines[..number - 1]) and not are_valid(lines[..number])
   }
 
@@ -210,7 +213,10 @@ pub fn parse(input: [u8]) -> Ship {
     invariant every earlier in lines[..index] { is_aboard(earlier, draft.thrusters) }
     invariant have_different_names(draft.thrusters)
 
-    draft.add_line(line) catch mistake { fail Problem.on_line(index + 1, mistake) }
+    draft.add_line(line) catch mistake {
+      (before_comment, _) = line.cut('#')
+      fail Problem.on_line(index + 1, mistake, invisible.first_in(before_comment.utf8_lossy()))
+    }
   }
 
   Ship.of(draft.parts, draft.thrusters, draft.spots) else fail Problem.weightless

@@ -2,6 +2,7 @@
 import big { Integer }
 import unicode
 import ./balance { Balance, Part, total_mass }
+import ./invisible
 import ./spots { Spot }
 import ./vectors { Axis, Vector }
 
@@ -112,6 +113,10 @@ fn Thruster.is_called(self, name: Str) -> Bool {
 }
 
 pub type NoSuchThruster { pub name: Text }
+
+pub fn NoSuchThruster.message(self) -> Text {
+  "there's no thruster called {@name}{invisible.remark("name", invisible.first_in(@name))}"
+}
 
 pub spec fn Ship.has_thruster(self, name: Str) -> Bool {
   any thruster in @thrusters { is_same_name(thruster.name, name) }
