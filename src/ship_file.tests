@@ -117,3 +117,9 @@ test "each complaint says what's wrong" {
   expect complaint_about("thruster Main at 0 0 0 push 1 0 0")
     == "line 3: there's already a thruster called Main"
 }
+
+test "a thruster whose name has a # is told to leave that out" {
+  expect complaint_about("thruster jet#1 at 0 0 0 push 1 0 0")
+    == "line 3: write a thruster like this, with a one-word name and no #:"
+      + " thruster main at -5 0 0 push 9 0 0"
+}
