@@ -123,3 +123,12 @@ test "a thruster whose name has a # is told to leave that out" {
     == "line 3: write a thruster like this, with a one-word name and no #:"
       + " thruster main at -5 0 0 push 9 0 0"
 }
+
+test "wherever a # cuts a name, the advice mentions it, and its example is accepted" {
+  (kind, rest) = each(("part", "mass 1 at 0 0 0"), ("thruster", "at 0 0 0 push 1 0 0"))
+  name = each("", "jet", "7", "at", "fus\u{e9}e") + "#" + each("", "1", "#", "left")
+  (advice, some(example)) =
+    complaint_about("{kind} {name} {rest}").cut_last(':') else panic("it has no example")
+  expect advice == "line 3: write a {kind} like this, with a one-word name and no #"
+  expect example.starts_with(" {kind} ") and parse("{hull}{example}").parts.size > 0
+}
