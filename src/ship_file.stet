@@ -36,9 +36,9 @@ fn Mistake.message(self) -> Text {
       "an unusual line break in this comment hides what follows, so use LF or CR LF line endings"
     :unknown_line(word) =>
       "a line starts with part, thruster or spot, but this one starts with {word}"
-    :bad_part => "write a part like this, with a one-word name: part hull mass 40 at 0 0 0"
-    :bad_thruster =>
-      "write a thruster like this, with a one-word name: thruster main at -5 0 0 push 9 0 0"
+    :bad_part => "write a part like this, with a one-word name and no #: part hull mass 40 at 0 0 0"
+    :bad_thruster => "write a thruster like this, with a one-word name and no #:"
+      + " thruster main at -5 0 0 push 9 0 0"
     :bad_spot => "write a spot like this: spot at 2 1 0, or like this: spot at 2 1 0 push up down"
     :not_a_direction(word) => "{word} isn't forward, back, left, right, up or down"
     :not_whole(word) => "{word} isn't a whole number"
