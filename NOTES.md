@@ -1,10 +1,9 @@
 # Notes
 
 ## Open questions about the spec
-- What should happen when `--force` or `--torque` asks for more than a maneuver can give? The ticket
-  brings every mix to N, but that would take a throttle above full power, which rule 1 forbids. For
-  now that maneuver keeps its strongest mix and shows its real Strength, and the others still go to
-  N. There's no warning beyond the Strength column. Would you like one?
+- Should other complaints give an invisible character's code too? If it's in a name in the file, that
+  line is accepted, and `--broken left` gets "there's no thruster called left" with no code. Nor is
+  there one for a refused N, PUSH, option or file name.
 
 ## Rules that must always hold
 1. No throttle is ever negative or above full power.
@@ -29,7 +28,8 @@
 - The mix is the strongest pure one, and then one with the least total throttle. If mixes tie on
   both, it can be any of them, but the same file always gets the same one.
 - `--force N` turns each slide's mix down to Strength N, and `--torque N` each spin's. A mix whose
-  Strength is N or less stays as it is, in the firing table and in "With them added".
+  Strength is N or less stays as it is, in the firing table and in "With them added". A maneuver
+  that can't reach N gets no warning beyond its Strength.
 - Losing a thruster counts only if a maneuver goes, and not if it just gets weaker.
 - A working thruster is one that isn't named as broken.
 - Invisible characters count in a name, so `main` with a zero-width space isn't `main`.

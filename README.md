@@ -26,6 +26,7 @@ Write a line for each part and each thruster, as in examples/tug.ship:
 - `push` is the force on the ship at full power, so the flame points the other way.
 - Every number is whole, and can be any size. For halves, measure in a smaller unit.
 - A name is one word, with no #. Thrusters weigh nothing, so list a heavy one as a part too.
+- Every part line counts, even an exact repeat, so a part that's pasted twice weighs twice as much.
 - Pasted text can bring along an invisible character. If a refused line has one before any comment,
   or a refused `--broken` name has one, the complaint gives the first one's code, such as U+200B.
 

@@ -64,6 +64,12 @@ test "a weightless part and a thruster with no push are allowed" {
   expect mistake_in("thruster dummy at 1 0 0 push 0 0 0") is none
 }
 
+test "every part line counts, even an exact repeat" {
+  dish = "part dish mass 1 at 0 1 0\n"
+  balance = parse("{hull}{dish}{dish}").balance
+  expect "{balance.mass} at {balance.along(:y)}" == "3 at 2/3"
+}
+
 test "a ship needs some mass" {
   expect parse("") fails :weightless
   expect parse("part sticker mass 0 at 0 0 0") fails :weightless
