@@ -84,7 +84,7 @@ pub fn Choice.is_free(self, ship: Ship) -> Bool {
 }
 
 // True if the thruster is at this choice's place, and pushes its way with this force.
-pub spec fn Choice.is_taken_by(self, thruster: Thruster, push: Int) -> Bool {
+pub spec fn Choice.describes(self, thruster: Thruster, push: Int) -> Bool {
   force = (thruster.push.value(:x), thruster.push.value(:y), thruster.push.value(:z))
   thruster.place == @place
     and force == match @direction {
@@ -98,7 +98,7 @@ pub spec fn Choice.is_taken_by(self, thruster: Thruster, push: Int) -> Bool {
 }
 
 pub fn Choice.thruster(self, name: Str, push: Integer) -> Thruster {
-  claim result.name == name and @is_taken_by(result, push.value())
+  claim result.name == name and @describes(result, push.value())
 
   Thruster { name, place: @place, push: @direction.unit().times(push) }
 }

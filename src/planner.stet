@@ -212,7 +212,7 @@ pub fn propose(ship: Ship, choices: [Effect], is_free: [Bool], goals: List<Maneu
   var plan = planner.first_plan()
 
   // A swap can leave a choice spare, and dropping that can make another swap worthwhile. This ends,
-  // since each round makes the plan smaller, or else stronger, or else leaves a taken place.
+  // since each round makes the plan smaller, or else stronger, or else moves off a taken place.
   loop {
     planner.trim(edit plan)
     if planner.strengthen(edit plan) { continue }

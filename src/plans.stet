@@ -38,7 +38,7 @@ spec fn can_join(added: [Thruster], design: Ship) -> Bool {
 spec fn are_her_choices(added: [Thruster], design: Ship, push: Int) -> Bool {
   every thruster in added {
     any choice: Choice {
-      is_offered(choice, design) and choice.is_taken_by(thruster, push)
+      is_offered(choice, design) and choice.describes(thruster, push)
     }
   }
 }
@@ -53,16 +53,14 @@ spec fn has_every_choice(loaded: Ship, design: Ship, ship: Ship, push: Int) -> B
     and loaded.thrusters.starts_with(ship.thrusters)
     and every choice: Choice {
       if is_offered(choice, design) {
-        any thruster in loaded.thrusters[ship.thrusters.size..] {
-          choice.is_taken_by(thruster, push)
-        }
+        any thruster in loaded.thrusters[ship.thrusters.size..] { choice.describes(thruster, push) }
       }
     }
 }
 
 fn thrusters_for(chosen: [Choice], design: Ship, push: Integer) -> List<Thruster> {
   claim result.size == chosen.size and can_join(result, design)
-  claim every at, choice in chosen { choice.is_taken_by(result[at], push.value()) }
+  claim every at, choice in chosen { choice.describes(result[at], push.value()) }
 
   names = new_names(design, chosen.size)
   List.filled_by(chosen.size, at => chosen[at].thruster(names[at], push))
