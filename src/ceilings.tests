@@ -1,11 +1,7 @@
-import ./fleet { integers, lopsided }
+import ./fleet { lopsided, mix }
 
 fn weights(numbers: [Int]) -> Weights {
   Weights.of(motion => Integer.from_int(numbers[Int(motion)]))
-}
-
-fn mix(shares: [Int], full: Int) -> Mix {
-  Mix.of(integers(shares), Integer.from_int(full)) else panic("it's in range")
 }
 
 test "the right weights rule out a maneuver" {

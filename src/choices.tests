@@ -1,13 +1,9 @@
-import ./fleet { ship_with }
+import ./fleet { hull_with, ship_with }
 import ./ship_file
-
-const hull = "part hull mass 1 at 0 0 0\n"
 
 // Each choice as its x and its direction.
 fn offers(lines: Str) -> Text {
-  offered_by(ship_file.parse("{hull}{lines}"))
-    .map(choice => "{choice.place.x} {choice.direction.name}")
-    .join(", ")
+  offered_by(hull_with(lines)).map(choice => "{choice.place.x} {choice.direction.name}").join(", ")
 }
 
 test "choices go by the line that first offers them, and then by direction" {
@@ -24,14 +20,14 @@ test "her thrusters' places are spots only if the file has no spot line" {
 
 test "there can be 50 different places, however often they're offered" {
   spots = List.filled_by(200, at => "spot at {at % 50} 0 0\n").join("")
-  expect offered_by(ship_file.parse("{hull}{spots}")).size == 300
+  expect offered_by(hull_with(spots)).size == 300
   expect offers("{spots}spot at 0 0 1 push up") fails TooManyPlaces { count: 51 }
 
   thrusters = List.filled_by(200, at => "at {at % 50} 0 0 push 1 0 0")
-  expect offered_by(ship_with(thrusters.map(line => line[..]))).size == 300
-  expect offered_by(
-    ship_with(thrusters.map(line => line[..]) + ["at 0 0 1 push 1 0 0"])
-  ) fails TooManyPlaces { count: 51 }
+  expect offered_by(ship_with(thrusters)).size == 300
+  expect offered_by(ship_with(thrusters + ["at 0 0 1 push 1 0 0"])) fails TooManyPlaces {
+    count: 51,
+  }
 }
 
 test "a choice's thruster pushes the way that it's named" {
@@ -54,7 +50,7 @@ test "new names skip her thrusters' names in any capitals, but not her parts' na
 
 // The x of each place that has room, with these thrusters broken.
 fn free_places(lines: Str, broken: [Text]) -> List<Text> {
-  design = ship_file.parse("{hull}{lines}")
+  design = hull_with(lines)
   ship = design.without(broken)
   Set.of(
     offered_by(design).filter(choice => choice.is_free(ship)).map(choice => "{choice.place.x}")

@@ -1,17 +1,11 @@
 // These tests run the real main on a simulated machine.
 import random
 import server/scenarios { CommandResult, run_command, start_command }
+import ./fleet { hull, scout, tug, tug_with_brake, tug_with_spots }
 import ./model { random_design, titles }
 
-const probe = """
-  part hull mass 3 at 0 0 0
-  part dish mass 1 at 0 1 0
-  thruster left at -2 1 0 push 6 0 0
-  thruster right at -2 -1 0 push 6 0 0
-  """
-
 // The arms are 3/4 and 5/4, so the right thruster runs at 3/5 of the left one's throttle.
-const probe_report = """
+const tug_report = """
   Can it steer? Not every way. It can do 1 of the 12 maneuvers.
 
   Balance point: x = 0, y = 1/4, z = 0 (total mass 4)
@@ -42,21 +36,21 @@ const probe_report = """
   """
 
 fn with_tool(scene: fn()) {
-  scenarios.run(main, autostart: false, files: [("probe", probe)], scene)
+  scenarios.run(main, autostart: false, files: [("tug", tug)], scene)
 }
 
 test "prints the report for a file or for standard input" with scenarios {
-  expected = CommandResult { exit_code: 1, stdout: probe_report }
+  expected = CommandResult { exit_code: 1, stdout: tug_report }
   with_tool(() => {
-    expect run_command("probe") == expected
-    expect run_command("-", input: probe) == expected
+    expect run_command("tug") == expected
+    expect run_command("-", input: tug) == expected
   })
 }
 
 test "spots change nothing in the report" with scenarios {
   with_tool(() => {
-    expect run_command("-", input: "{probe}\nspot at 3 0 0\nspot at 0 2 0 push up down\n")
-      == CommandResult { exit_code: 1, stdout: probe_report }
+    expect run_command("-", input: "{tug}\nspot at 3 0 0\nspot at 0 2 0 push up down\n")
+      == CommandResult { exit_code: 1, stdout: tug_report }
   })
 }
 
@@ -111,8 +105,6 @@ test "prints the torque and the power of each spin" with scenarios {
   })
 }
 
-const scout: [u8] = embed "../examples/scout.ship"
-
 test "a ship that can do everything exits with 0" with scenarios {
   with_tool(() => {
     ran = run_command("-", input: scout)
@@ -153,7 +145,7 @@ test "a stray CR in a broken thruster's name doesn't garble the report" with sce
   })
 }
 
-// One way to type the name of one of the probe's thrusters.
+// One way to type the name of one of the tug's thrusters.
 data Spelling { is_left: Bool, in_capitals: Bool, before: Padding, after: Padding }
 type Spellings = List<Spelling> where it.size <= 4
 
@@ -177,8 +169,8 @@ test "only which thrusters are broken matters, not how they're typed" (spellings
   if spellings.any(spelling => spelling.is_left) { names.push("left") }
   if spellings.any(spelling => not spelling.is_left) { names.push("right") }
   with_tool(() => {
-    ran = run_command("probe{spellings.map(spelling => " -b '{spelling.typed()}'").join("")}")
-    expect ran == run_command("probe{names.map(name => " -b {name}").join("")}")
+    ran = run_command("tug{spellings.map(spelling => " -b '{spelling.typed()}'").join("")}")
+    expect ran == run_command("tug{names.map(name => " -b {name}").join("")}")
     expect ran.stdout.lines()[1]
       == if names.is_empty() { "" } else { "Broken thrusters: {names.join(", ")}" }
   })
@@ -240,18 +232,18 @@ fn refusal(message: Str) -> CommandResult {
 test "bad input gets a message and no report" with scenarios {
   with_tool(() => {
     expect run_command("nothing") == refusal("\"nothing\": no such file or folder")
-    expect run_command("-", input: "{probe}\npart fin mass 0.5 at 0 0 0")
+    expect run_command("-", input: "{tug}\npart fin mass 0.5 at 0 0 0")
       == refusal("line 5: 0.5 isn't a whole number")
     expect run_command("-", input: "")
       == refusal("the ship weighs nothing, so add a line like this: part hull mass 40 at 0 0 0")
-    expect run_command("probe --broken lefty")
+    expect run_command("tug --broken lefty")
       == refusal("--broken: there's no thruster called lefty")
     expect run_command("").exit_code == 2
   })
 }
 
 test "a complaint gives the code of a byte order mark that's on a later line" with scenarios {
-  input = "part hull mass 1 at 0 0 0\n\u{feff}thruster jet at 0 0 0 push 1 0 0\n"
+  input = "{hull}\u{feff}thruster jet at 0 0 0 push 1 0 0\n"
   with_tool(() => {
     expect run_command("-", input: input) == refusal(
       "line 2: a line starts with part, thruster or spot, but this one starts with \u{feff}thruster"
@@ -262,7 +254,7 @@ test "a complaint gives the code of a byte order mark that's on a later line" wi
 
 test "a complaint gives the code of a zero-width space in a broken thruster's name" with scenarios {
   with_tool(() => {
-    expect run_command("probe --broken 'left\u{200b}'") == refusal(
+    expect run_command("tug --broken 'left\u{200b}'") == refusal(
       "--broken: there's no thruster called left\u{200b}"
         + " (this name has an invisible character, U+200B)"
     )
@@ -320,7 +312,7 @@ test "any refused line gives its first invisible character, unless that's in a c
       for at in 0..=line.size {
         (first, code) = invisibles[(number + at) % invisibles.size]
         second = if at % 2 == 0 { "\u{200b}" } else { "" }
-        ran = run_command("-", input: concat(["{probe}\n", line[..at], first, line[at..], second]))
+        ran = run_command("-", input: concat(["{tug}\n", line[..at], first, line[at..], second]))
         if ran.exit_code != 2 { continue }
         expect ran.stdout == "" and ran.stderr.starts_with("steer: line 5: ")
         if line[..at].has('#') {
@@ -341,7 +333,7 @@ test "any refused name gives its first invisible character, even after a #" with
   with_tool(() => {
     for (first, code) in invisibles {
       for name in ["{first}", "{first}left", "le{first}ft\u{200b}", "left#{first}"] {
-        ran = run_command("probe -b right -b '{name}'")
+        ran = run_command("tug -b right -b '{name}'")
         expect ran.exit_code == 2 and ran.stderr.count("U+") == 1 and ran.stderr.contains(code)
       }
     }
@@ -350,7 +342,7 @@ test "any refused name gives its first invisible character, even after a #" with
 
 test "a complaint gives no code for what's visible, elsewhere or the file's first mark"
     with scenarios {
-  accepted = "\u{feff}{probe}\nthruster a\u{200b} at 0 0 0 push 1 0 0"
+  accepted = "\u{feff}{tug}\nthruster a\u{200b} at 0 0 0 push 1 0 0"
   with_tool(() => {
     expect run_command("- -b 'a\u{200b}'", input: accepted).exit_code == 1
     expect run_command("- -b 'a\u{200b}' -b fus\u{e9}e", input: accepted)
@@ -359,7 +351,7 @@ test "a complaint gives no code for what's visible, elsewhere or the file's firs
       == refusal("line 6: \u{2212}1 isn't a whole number")
     expect run_command("-", input: "\u{feff}spot at 0 0 x")
       == refusal("line 1: x isn't a whole number")
-    expect run_command("-", input: "\u{feff}\u{feff}{probe}").stderr.contains("U+FEFF")
+    expect run_command("-", input: "\u{feff}\u{feff}{tug}").stderr.contains("U+FEFF")
   })
 }
 
@@ -417,12 +409,6 @@ test "suggests a broken jet's own place, where it wins back five maneuvers" with
 }
 
 test "suggests one thruster where one will do" with scenarios {
-  input = """
-    {probe}
-    spot at 2 1 0 push back
-    spot at 2 -1 0 push back
-    spot at 3 0 0 push back  # the nose
-    """
   sections = """
     Thrusters to add
       thruster new-1 at 3 0 0 push -5 0 0
@@ -441,12 +427,12 @@ test "suggests one thruster where one will do" with scenarios {
       yaw right    torque 5
 
     """
-  expect_suggestion(input, "5", sections)
+  expect_suggestion(tug_with_spots, "5", sections)
 }
 
 test "suggests three thrusters in the order of her spots" with scenarios {
   input = """
-    {probe}
+    {tug}
     spot at 2 -1 0 push back
     spot at 0 2 0 push right left
     spot at 2 -2 0 push back
@@ -512,12 +498,7 @@ test "suggests several thrusters at one place, with names that are free" with sc
 const caveat = "  # A better plan may exist. Try other spot lines, or another order."
 
 test "a plan that another order of her spots would beat says so" with scenarios {
-  input = """
-    part hull mass 1 at 0 0 0
-    spot at 5 4 -5
-    spot at -5 5 -5
-    spot at 4 -4 4
-    """
+  input = "{hull}spot at 5 4 -5\nspot at -5 5 -5\nspot at 4 -4 4"
   with_tool(() => {
     expect run_command("- --suggest 5", input: input).stdout
       .contains("\n{caveat}\n\nWith them added\n")
@@ -526,8 +507,7 @@ test "a plan that another order of her spots would beat says so" with scenarios 
 
 test "a plan of two thrusters says that a better one may exist" with scenarios {
   input = """
-    {probe}
-    thruster brake at 3 0 0 push -5 0 0
+    {tug_with_brake}
     thruster spare at -3 0 0 push 1 0 0
     spot at 0 2 0 push right
     spot at 0 -2 0 push left
@@ -679,18 +659,16 @@ test "a plan is as good in another order of the spots, or else it has the caveat
 test "a bad spot, a bad push or too many places gets a message and no report" with scenarios {
   spots = List.filled_by(51, x => "\nspot at {x} 0 0").join("")
   with_tool(() => {
-    expect run_command(
-      "- --suggest 4",
-      input: "{probe}\nspot at 3 0 0\nspot at 0 2 0 push sideways",
-    ) == refusal("line 6: sideways isn't forward, back, left, right, up or down")
-    expect run_command("- --suggest 4", input: "{probe}{spots}") == refusal(
+    expect run_command("- --suggest 4", input: "{tug}\nspot at 3 0 0\nspot at 0 2 0 push sideways")
+      == refusal("line 6: sideways isn't forward, back, left, right, up or down")
+    expect run_command("- --suggest 4", input: "{tug}{spots}") == refusal(
       "--suggest: there are 51 different places to try, but the limit is 50, so pick fewer with"
         + " spot lines"
     )
-    expect run_command("-", input: "{probe}{spots}").stdout == probe_report
+    expect run_command("-", input: "{tug}{spots}").stdout == tug_report
 
     for push in ["0", "-0", "-3", "1.5", "1e3", "lots", "''", "' 4'", ""] {
-      ran = run_command("probe --suggest {push}")
+      ran = run_command("tug --suggest {push}")
       expect ran.exit_code == 2 and ran.stdout == "" and ran.stderr.contains("--suggest")
     }
   })
@@ -699,7 +677,7 @@ test "a bad spot, a bad push or too many places gets a message and no report" wi
 test "a push can be as long as she likes" with scenarios {
   push = "9".repeat(6000)
   with_tool(() => {
-    ran = run_command("- --suggest +0{push}", input: "{probe}\nspot at 3 0 0 push back")
+    ran = run_command("- --suggest +0{push}", input: "{tug}\nspot at 3 0 0 push back")
     expect ran.stdout.contains("\n  thruster new-1 at 3 0 0 push -{push} 0 0\n")
   })
 }
@@ -723,8 +701,8 @@ test "--force sets the Strength of a slide" with scenarios {
       slide forward  force 8   left      ~83.3%  5/6
                                right        50%  1/2
     """
-  expect_rows(probe, "--force 8", firing)
-  expect_rows(probe, "--force=+08", firing)
+  expect_rows(tug, "--force 8", firing)
+  expect_rows(tug, "--force=+08", firing)
 }
 
 test "--torque sets the spins, and leaves the slides alone" with scenarios {
@@ -739,7 +717,7 @@ test "--torque sets the spins, and leaves the slides alone" with scenarios {
       yaw right      torque 2   left      ~33.3%  1/3
                                 brake        40%  2/5
     """
-  expect_rows("{probe}\nthruster brake at 3 0 0 push -5 0 0", "--torque 2", firing)
+  expect_rows(tug_with_brake, "--torque 2", firing)
 }
 
 test "--force and --torque even out all twelve maneuvers" with scenarios {
@@ -804,12 +782,6 @@ test "a tiny throttle still fires, and a broken thruster doesn't" with scenarios
   expect_rows(input, "--force 1 --torque 7", firing, options: "--broken spare")
 }
 
-const probe_spots = """
-  spot at 2 1 0 push back
-  spot at 2 -1 0 push back
-  spot at 3 0 0 push back
-  """
-
 test "the promised Strengths follow --force and --torque" with scenarios {
   firing = """
       Maneuver       Strength  Thruster   Power  Exact throttle
@@ -829,7 +801,7 @@ test "the promised Strengths follow --force and --torque" with scenarios {
       yaw left     torque 4
       yaw right    torque 4
     """
-  expect_rows("{probe}\n{probe_spots}", "--force 3 --torque 4", firing, promised, "--suggest 5")
+  expect_rows(tug_with_spots, "--force 3 --torque 4", firing, promised, "--suggest 5")
 }
 
 test "without --torque, the promised spins are at their strongest" with scenarios {
@@ -851,7 +823,7 @@ test "without --torque, the promised spins are at their strongest" with scenario
       yaw left     torque 5
       yaw right    torque 5
     """
-  expect_rows("{probe}\n{probe_spots}", "--force 2", firing, promised, "--suggest 5")
+  expect_rows(tug_with_spots, "--force 2", firing, promised, "--suggest 5")
 }
 
 test "a maneuver that can't reach N stays at its strongest, while the rest go to N" with scenarios {
@@ -866,7 +838,7 @@ test "a maneuver that can't reach N stays at its strongest, while the rest go to
       yaw right      torque 5  left      ~83.3%  5/6
                                brake       100%  1
     """
-  expect_rows("{probe}\nthruster brake at 3 0 0 push -5 0 0", "--force 8 --torque 6", firing)
+  expect_rows(tug_with_brake, "--force 8 --torque 6", firing)
 }
 
 test "targets change no suggestion, and pasting it gives the promised Strengths" with scenarios {
@@ -910,7 +882,7 @@ test "a bad N gets a complaint that names its option, and no report" with scenar
     for (option, other) in [("--force", "--torque"), ("--torque", "--force")] {
       for number in ["0", "-0", "-3", "2.5", "1/2", "1e3", "lots", "''", "' 4'", ""] {
         for before in ["", "{other} 8"] {
-          ran = run_command("probe {before} {option} {number}")
+          ran = run_command("tug {before} {option} {number}")
           expect ran.exit_code == 2 and ran.stdout == ""
           expect ran.stderr.contains(option) and not ran.stderr.contains(other)
         }
@@ -924,7 +896,7 @@ test "an option that takes a number is refused if it's given twice" with scenari
     for option in ["--force", "--torque", "--suggest"] {
       for first in ["abc", "0", "5", "8"] {
         for again in ["{option} 8", "{option}=8", "-b left {option} 8", "{option} abc"] {
-          ran = run_command("{option} {first} probe {again}")
+          ran = run_command("{option} {first} tug {again}")
           expect ran.exit_code == 2 and ran.stdout == "" and ran.stderr.contains(option)
         }
       }
@@ -942,7 +914,7 @@ test "the help shows how to write a ship" with scenarios {
 }
 
 test "a damaged file is reported on or refused" (position: u16, new_byte: u8?) with scenarios {
-  var input = copy probe.bytes
+  var input = copy tug.bytes
   index = Int(position) % input.size
   if new_byte is some(byte) { input[index] = byte } else { input.truncate(index) }
   with_tool(() => {
@@ -957,7 +929,7 @@ test "a damaged file is reported on or refused" (position: u16, new_byte: u8?) w
 
 test "a reader that goes away ends the tool with 141" with scenarios {
   with_tool(() => {
-    process = start_command("probe")
+    process = start_command("tug")
     process.close_output()
     expect process.wait_for_exit(1m) == 141
   })

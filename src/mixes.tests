@@ -1,16 +1,14 @@
-import ./fleet { integers, lopsided }
-
-fn mix(shares: [Int], full: Int) -> Mix? { Mix.of(integers(shares), Integer.from_int(full)) }
+import ./fleet { lopsided, mix, try_mix }
 
 fn passes(shares: [Int], full: Int, maneuver: Maneuver) -> Bool {
-  (mix(shares, full) else panic("it's in range")).check_pure(lopsided(), maneuver)
+  mix(shares, full).check_pure(lopsided(), maneuver)
 }
 
 test "a throttle can't be negative or above full power" {
-  expect mix([0, 3], 3) is not none
-  expect mix([-1, 3], 3) is none
-  expect mix([0, 4], 3) is none
-  expect mix([0, 0], 0) is none
+  expect try_mix([0, 3], 3) is not none
+  expect try_mix([-1, 3], 3) is none
+  expect try_mix([0, 4], 3) is none
+  expect try_mix([0, 0], 0) is none
 }
 
 test "a balanced mix is pure, in its own direction alone" {

@@ -3,6 +3,7 @@
 import big { Integer }
 import random
 import ./choices { Choice }
+import ./fleet { hull_with }
 import ./fractions { Fraction }
 import ./model { bristling_design, random_design }
 import ./plans { Plan }
@@ -117,15 +118,15 @@ test "no swap strengthens a plan's weakest gain" {
 // Returns a ship with no spot line, and the names of its broken thrusters. The grid is small, so
 // that many plans tie, and a broken thruster often shares its place with a working one.
 fn random_wreck(seed: Int) -> (Ship, List<Text>) {
-  var rng = random.new(u64(seed)), file = "part hull mass 1 at 0 0 0\n", broken = List<Text>()
+  var rng = random.new(u64(seed)), lines = "", broken = List<Text>()
   for number in 0..2 + rng.below(12) {
     place = "{rng.below(5) - 2} {rng.below(3) - 1} {rng.below(1 + seed % 2)}"
     push = Direction.all[rng.below(6)].unit().times(Integer.from_int(rng.below(4)))
-    file.add("thruster t{number} at {place} push {push.x} {push.y} {push.z}\n")
+    lines.add("thruster t{number} at {place} push {push.x} {push.y} {push.z}\n")
     if rng.below(3) == 0 { broken.push("t{number}") }
   }
 
-  (ship_file.parse(file), broken)
+  (hull_with(lines), broken)
 }
 
 test "with no spot line, no swap is stronger, and none from a taken place to a free one is equal" {

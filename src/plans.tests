@@ -1,8 +1,8 @@
-import ./ship_file
+import ./fleet { hull_with }
 
 // Each added thruster as its name, its place and its push.
 fn added_to(lines: Str, broken: [Text] = []) -> List<Text> {
-  design = ship_file.parse("part hull mass 1 at 0 0 0\n{lines}")
+  design = hull_with(lines)
   plan = Plan.of(design, Survey.of(design.without(broken)), Integer.from_int(2))
   plan.added.map(new => {
     (at, push) = (new.place, new.push)

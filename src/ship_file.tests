@@ -1,4 +1,4 @@
-const hull = "part hull mass 1 at 0 0 0\n"
+import ./fleet { hull }
 
 test "parts and thrusters are read in any order, around comments and blank lines" {
   ship = parse("\u{feff}# Mine\r\nthruster Fusée at -1 +2 3\tpush 4 5 -6 # big\r\n\r\n{hull}")

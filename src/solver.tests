@@ -106,11 +106,11 @@ test "matches the model on whether it's possible, how strong it is and its total
 // Thrusters on a tiny grid make for many ties, which is where a simplex search can go wrong. The
 // solver panics if its answer doesn't pass the checks.
 test "crowded ships get an answer" (seed: u64, count: u8) {
-  var rng = random.new(seed), text = "part hull mass 1 at 0 0 0\n"
-  for number in 0..Int(count) % 40 {
+  var rng = random.new(seed)
+  thrusters = List.filled_by(Int(count) % 40, _ => {
     cells = List.filled_by(6, _ => "{rng.below(3) - 1}")
-    text.add("thruster t{number} at {cells[..3].join(" ")} push {cells[3..].join(" ")}\n")
-  }
+    "at {cells[..3].join(" ")} push {cells[3..].join(" ")}"
+  })
 
-  _ = Survey.of(ship_file.parse(text))
+  _ = Survey.of(ship_with(thrusters))
 }

@@ -1,4 +1,4 @@
-import ./fleet { amount, ship_with }
+import ./fleet { amount, ship_with, tug_with_brake }
 import ./ship_file
 import ./solver { solve }
 
@@ -13,32 +13,26 @@ fn force(number: Int) -> Targets { Targets { force: amount(number) } }
 
 fn torque(number: Int) -> Targets { Targets { torque: amount(number) } }
 
-// Its mass isn't 1, so a torque that was still multiplied by the mass would show.
-fn tug() -> Ship {
-  ship_file.parse("""
-    part hull mass 3 at 0 0 0
-    part dish mass 1 at 0 1 0
-    thruster left at -2 1 0 push 6 0 0
-    thruster right at -2 -1 0 push 6 0 0
-    thruster brake at 3 0 0 push -5 0 0
-    """)
-}
+fn braked_tug() -> Ship { ship_file.parse(tug_with_brake) }
 
 test "every throttle is turned down by one factor" {
-  expect flown(tug(), :forward, force(8)) == "8 at 5/6 1/2 0"
-  expect flown(tug(), :back, force(3)) == "3 at 0 1/8 3/4"
-  expect flown(tug(), :yaw_right, torque(2)) == "2 at 1/3 0 2/5"
+  expect flown(braked_tug(), :forward, force(8)) == "8 at 5/6 1/2 0"
+  expect flown(braked_tug(), :back, force(3)) == "3 at 0 1/8 3/4"
+  expect flown(braked_tug(), :yaw_right, torque(2)) == "2 at 1/3 0 2/5"
 }
 
 test "a force leaves the spins alone, and a torque the slides" {
-  expect flown(tug(), :yaw_right, force(1)) == "5 at 5/6 0 1"
-  expect flown(tug(), :forward, torque(1)) == "48/5 at 1 3/5 0"
+  expect flown(braked_tug(), :yaw_right, force(1)) == "5 at 5/6 0 1"
+  expect flown(braked_tug(), :forward, torque(1)) == "48/5 at 1 3/5 0"
 }
 
 test "a mix is never turned up" {
-  for number in [4, 5, 1000] { expect flown(tug(), :back, force(number)) == "4 at 0 1/6 1" }
+  for number in [4, 5, 1000] {
+    expect flown(braked_tug(), :back, force(number)) == "4 at 0 1/6 1"
+  }
+
   for number in [5, 6, 1000] {
-    expect flown(tug(), :yaw_right, torque(number)) == "5 at 5/6 0 1"
+    expect flown(braked_tug(), :yaw_right, torque(number)) == "5 at 5/6 0 1"
   }
 }
 
