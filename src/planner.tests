@@ -54,6 +54,10 @@ fn Puzzle.reaches(self, plan: [Int], goals: [Maneuver]) -> Bool {
   goals.all(goal => solve(fitted, goal) is not none)
 }
 
+fn Puzzle.expect_none_spare(self, plan: [Int], goals: [Maneuver]) {
+  for at in 0..plan.size { expect not @reaches(plan[..at] + plan[at + 1..], goals) }
+}
+
 // Returns every plan of this size.
 fn subsets(count: Int, size: Int) -> List<List<Int>> {
   if size == 0 { return [[]] }
@@ -68,10 +72,7 @@ test "a plan reaches the goals with the fewest choices, or with more than three 
     puzzle = random_puzzle(seed, 3 + seed % 10)
     (goals, plan) = (puzzle.goals(), puzzle.plan())
     expect plan.is_sorted() and puzzle.reaches(plan, goals)
-    for at in 0..plan.size {
-      expect not puzzle.reaches(plan[..at] + plan[at + 1..], goals)
-    }
-
+    puzzle.expect_none_spare(plan, goals)
     for size in 0..min(plan.size, 4) {
       expect not subsets(puzzle.offered.size, size).any(rival => puzzle.reaches(rival, goals))
     }
@@ -94,6 +95,24 @@ fn Puzzle.weakest_gain(self, plan: [Int], goals: [Maneuver]) -> Fraction? {
   copy strengths[0]
 }
 
+// A swap that still reaches the goals, and whether it does as well as the plan that it came from.
+data Rival { dropped: Int, added: Int, is_equal: Bool }
+
+// Tries every swap, and expects none to strengthen the plan's weakest gain.
+fn Puzzle.expect_no_stronger_rival(self, plan: [Int], goals: [Maneuver]) -> List<Rival> {
+  ours = @weakest_gain(plan, goals) else panic("the plan misses a goal")
+  var rivals = List<Rival>()
+  for at, dropped in plan {
+    for added in @everything().filter(choice => not plan.has(choice)) {
+      theirs = @weakest_gain(plan[..at] + plan[at + 1..] + [added], goals) else continue
+      expect not theirs.is_above(ours)
+      rivals.push(Rival { dropped, added, is_equal: not ours.is_above(theirs) })
+    }
+  }
+
+  rivals
+}
+
 test "no swap strengthens a plan's weakest gain" {
   set_time_limit(120s)
   var weaker = 0
@@ -101,15 +120,8 @@ test "no swap strengthens a plan's weakest gain" {
     puzzle = random_puzzle(seed, 3 + seed % 25)
     (goals, plan) = (puzzle.goals(), puzzle.plan())
     if goals.is_empty() { continue }
-    ours = puzzle.weakest_gain(plan, goals) else panic("the plan misses a goal")
-    for at in 0..plan.size {
-      expect not puzzle.reaches(plan[..at] + plan[at + 1..], goals)
-      for choice in puzzle.everything().filter(choice => not plan.has(choice)) {
-        rival = puzzle.weakest_gain(plan[..at] + plan[at + 1..] + [choice], goals) else continue
-        expect not rival.is_above(ours)
-        if ours.is_above(rival) { weaker += 1 }
-      }
-    }
+    puzzle.expect_none_spare(plan, goals)
+    weaker += puzzle.expect_no_stronger_rival(plan, goals).count(rival => not rival.is_equal)
   }
 
   expect weaker > 300  // The random plans do have rivals.
@@ -149,17 +161,14 @@ test "with no spot line, no swap is stronger, and none from a taken place to a f
     puzzle = Puzzle { ship, offered }
     goals = puzzle.goals()
     if goals.is_empty() { continue }
-    ours = puzzle.weakest_gain(plan, goals) else panic("the plan misses a goal")
-    for at, chosen in plan {
-      for choice in puzzle.everything().filter(choice => not plan.has(choice)) {
-        rival = puzzle.weakest_gain(plan[..at] + plan[at + 1..] + [choice], goals) else continue
-        expect not rival.is_above(ours)
-        if is_taken[chosen] and not is_taken[choice] {
-          expect ours.is_above(rival)
-          stayed_taken += 1
-        }
+    for rival in puzzle.expect_no_stronger_rival(plan, goals) {
+      if is_taken[rival.dropped] and not is_taken[rival.added] {
+        expect not rival.is_equal
+        stayed_taken += 1
+      }
 
-        if not is_taken[chosen] and is_taken[choice] and rival == ours { tied_while_free += 1 }
+      if not is_taken[rival.dropped] and is_taken[rival.added] and rival.is_equal {
+        tied_while_free += 1
       }
     }
   }
