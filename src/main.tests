@@ -3,6 +3,7 @@ import random
 import server/scenarios { CommandResult, run_command, start_command }
 import ./fleet { hull, scout, tug, tug_with_brake, tug_with_spots }
 import ./model { random_design, titles }
+import ./printout { Printout, Section }
 
 // The arms are 3/4 and 5/4, so the right thruster runs at 3/5 of the left one's throttle.
 const tug_report = """
@@ -176,17 +177,6 @@ test "only which thrusters are broken matters, not how they're typed" (spellings
   })
 }
 
-// Returns a section's rows, with single spaces between their words.
-fn rows_in(section: Str) -> List<Text> {
-  section.lines()[1..].map(line => line.words().list().join(" ")).filter(row => row != "none")
-}
-
-// The titles that have a row in this section.
-fn titles_in(section: Str) -> List<Text> {
-  rows_in(section)
-    .filter_map(row => titles.first_where(title => row.starts_with(title)).map(title => copy title))
-}
-
 fn titles_where(f: fn(Int) -> Bool) -> List<Text> {
   List.filled_by(titles.size, at => at).filter(f).map(at => copy titles[at])
 }
@@ -198,16 +188,17 @@ test "the whole report matches the model, with up to two thrusters broken" with 
       design = random_design(u64(seed))
       broken = List.filled_by(seed % 3, at => (seed / 3 + at) % design.thrusters.size)
       ran = run_command("-{broken.map(at => " -b T{at}").join("")}", input: design.file())
-      [verdict, balance, firing, missing, vital] =
-        ran.stdout.split_text("\n\n").list() else panic("a section is missing")
+      report = Printout(ran.stdout)
+      expect not report.has(:to_add)
 
       can_do = design.abilities(broken)
       count = can_do.count(is_possible => is_possible)
-      expect ran.exit_code == 1 and verdict.contains("It can do {count} of the 12 maneuvers.")
-      expect balance == design.balance_line()
-      expect titles_in(firing) == titles_where(at => can_do[at])
-      expect titles_in(missing) == titles_where(at => not can_do[at])
-      expect broken.all(at => not firing.contains(" t{at} "))
+      expect ran.exit_code == 1
+      expect report.section(:verdict).contains("It can do {count} of the 12 maneuvers.")
+      expect report.section(:balance) == design.balance_line()
+      expect report.firings().map(firing => firing.title) == titles_where(at => can_do[at])
+      expect report.missing() == titles_where(at => not can_do[at])
+      expect broken.all(at => not report.section(:firing).contains(" t{at} "))
 
       var expected = List<Text>()
       for thruster in 0..design.thrusters.size {
@@ -216,7 +207,7 @@ test "the whole report matches the model, with up to two thrusters broken" with 
         if not lost.is_empty() { expected.push("t{thruster} needed to {lost.join(", ")}") }
       }
 
-      expect rows_in(vital) == expected
+      expect report.rows(:vital) == expected
       possible += count
       warnings += expected.size
     }
@@ -547,15 +538,21 @@ test "suggests nothing for a ship that can do everything" with scenarios {
   expect_suggestion(scout, "4", sections)
 }
 
-// Each maneuver's title and Strength, from a report's firing table.
-fn strengths_in(report: Str) -> List<Text> {
-  rows_in(report.split_text("\n\n").list()[2])
-    .filter(row => titles.any(title => row.starts_with(title)))
-    .map(row => row.words().list()[..4].join(" "))
+fn report_from(arguments: Str, file: Str) -> Printout {
+  Printout(run_command(arguments, input: file).stdout)
 }
 
-// Returns the titles of the maneuvers that a report lists as missing.
-fn missing_in(report: Str) -> List<Text> { titles_in(report.split_text("\n\n").list()[3]) }
+// Pastes every line of the report's plan into the file, and expects a run with these arguments to
+// give just what was promised.
+fn expect_promises_kept(report: Printout, arguments: Str, file: Str) {
+  pasted = report.lines(:to_add).filter(line => line != "  none").join("\n")
+  after = report_from(arguments, "{file}{pasted}")
+  expect report.promises().map(promise => promise.title) == report.missing()
+  expect after.missing() == report.still_missing()
+  for promise in report.promises() {
+    expect after.firing(promise.title)?.strength == promise.strength
+  }
+}
 
 // Returns some spot lines, and what follows the name on the line of each thruster that they allow.
 fn random_spots(seed: Int, push: Int) -> (Text, List<Text>) {
@@ -586,33 +583,23 @@ test "pasting the suggested lines keeps every promise, and each of them is neede
       (spots, allowed) = random_spots(seed, 1 + seed % 4)
       file = random_design(u64(seed)).file().replace(" t0 ", " NEW-2 ") + spots
       command = if seed % 2 == 0 { "-" } else { "- -b new-2" }
-      report = run_command("{command} --suggest {1 + seed % 4}", input: file).stdout
-      [_, _, _, _, _, to_add, with_them] =
-        report.split_text("\n\n").list() else panic("a section is missing")
-      lines = to_add.lines()[1..].filter(line => line != "  none")
+      report = report_from("{command} --suggest {1 + seed % 4}", file)
+      lines = report.lines(:to_add).filter(line => line != "  none")
       thrusters = lines.filter(line => line != caveat)
       expect thrusters.all(line => allowed.any(choice => line.ends_with(" {choice}")))
+      expect_promises_kept(report, command, file)
 
-      after = run_command(command, input: file + lines.join("\n")).stdout
-      expect titles_in(with_them) == missing_in(report)
-      for row in rows_in(with_them) {
-        if row.strip_suffix(" still missing") is none { expect strengths_in(after).has(row) }
-      }
-
-      still_missing = rows_in(with_them)
-        .filter_map(row => row.strip_suffix(" still missing").map(title => Text(title)))
+      still_missing = report.still_missing()
       everything = List.filled_by(allowed.size, at => "thruster all-{at} {allowed[at]}\n").join("")
-      expect missing_in(after) == still_missing
-      expect missing_in(run_command(command, input: file + everything).stdout) == still_missing
+      expect report_from(command, file + everything).missing() == still_missing
 
       for line in thrusters {
         others = lines.filter(other => other != line).join("\n")
-        expect missing_in(run_command(command, input: file + others).stdout).size
-          > still_missing.size
+        expect report_from(command, file + others).missing().size > still_missing.size
       }
 
       suggested += thrusters.size
-      gained += missing_in(report).size - still_missing.size
+      gained += report.missing().size - still_missing.size
       out_of_reach += still_missing.size
     }
   })
@@ -620,16 +607,14 @@ test "pasting the suggested lines keeps every promise, and each of them is neede
   expect suggested > 100 and gained > 100 and out_of_reach > 100
 }
 
-// Returns the lines under "Thrusters to add", and the weakest Strength that they promise.
-fn plan_in(report: Str) -> (List<Text>, F64?) {
-  [.., to_add, with_them] = report.split_text("\n\n").list() else panic("a section is missing")
-  strengths = rows_in(with_them)
-    .filter(row => not row.ends_with(" still missing"))
-    .map(row => row.words().list()[3].trim_chars(rounding).to_float() else panic("not a Strength"))
-  (to_add.lines()[1..].map(line => Text(line)), strengths.min_by(it => it))
-}
-
 const rounding = ascii_set("~<")
+
+fn weakest_promise(report: Printout) -> F64? {
+  report.promises()
+    .filter_map(promise => promise.strength)
+    .map(strength => strength.number.trim_chars(rounding).to_float() else panic("not a Strength"))
+    .min_by(it => it)
+}
 
 test "a plan is as good in another order of the spots, or else it has the caveat" with scenarios {
   set_time_limit(120s)
@@ -638,11 +623,11 @@ test "a plan is as good in another order of the spots, or else it has the caveat
     for seed in 0..120 {
       design = random_design(u64(seed)).file()
       spots = random_spots(seed, 3).0.lines().map(line => Text(line))
-      (lines, weakest) =
-        plan_in(run_command("- --suggest 3", input: design + spots.join("\n")).stdout)
-      (rival, rival_weakest) =
-        plan_in(run_command("- --suggest 3", input: design + spots.reversed().join("\n")).stdout)
-      if rival.size != lines.size or rival_weakest != weakest {
+      report = report_from("- --suggest 3", design + spots.join("\n"))
+      rival = report_from("- --suggest 3", design + spots.reversed().join("\n"))
+      lines = report.lines(:to_add)
+      if rival.lines(:to_add).size != lines.size
+          or weakest_promise(rival) != weakest_promise(report) {
         expect lines.last() == caveat
         differed += 1
       }
@@ -687,11 +672,12 @@ test "a push can be as long as she likes" with scenarios {
 fn expect_rows(input: [u8], targets: Str, firing: Str, promised: Str? = none, options: Str = "") {
   with_tool(() => {
     plain = run_command("- {options}", input: input)
-    var sections = plain.stdout.split_text("\n\n").map(section => Text(section))
-    sections[2] = "{sections[2].lines()[..2].join("\n")}\n{firing}"
-    if promised is some(rows) { sections[6] = "With them added\n{rows}\n" }
+    var expected = Printout(plain.stdout)
+    heading = expected.section(:firing).lines()[..2].join("\n")
+    expected.replace(:firing, "{heading}\n{firing}")
+    if promised is some(rows) { expected.replace(:promises, "With them added\n{rows}\n") }
     expect run_command("- {options} {targets}", input: input)
-      == CommandResult { exit_code: plain.exit_code, stdout: sections.join("\n\n") }
+      == CommandResult { exit_code: plain.exit_code, stdout: expected.text() }
   })
 }
 
@@ -851,17 +837,15 @@ test "targets change no suggestion, and pasting it gives the promised Strengths"
       targets = "--force {1 + seed % 3} --torque {1 + seed % 5}"
       plain = run_command("{command} --suggest 4", input: file)
       ran = run_command("{command} --suggest 4 {targets}", input: file)
-      before = plain.stdout.split_text("\n\n").list()
-      sections = ran.stdout.split_text("\n\n").list()
+      (strongest, report) = (Printout(plain.stdout), Printout(ran.stdout))
       expect ran.exit_code == plain.exit_code
-      for at in [0, 1, 3, 4, 5] { expect sections[at] == before[at] }
+      for section in Section.all.filter(section => section is not :firing | :promises) {
+        expect report.section(section) == strongest.section(section)
+      }
 
-      lines = sections[5].lines()[1..].filter(line => line != "  none")
-      after = run_command("{command} {targets}", input: file + lines.join("\n")).stdout
-      for row in rows_in(sections[6]) {
-        if row.ends_with(" still missing") { continue }
-        expect strengths_in(after).has(row)
-        if rows_in(before[6]).has(row) { left_alone += 1 } else { turned_down += 1 }
+      expect_promises_kept(report, "{command} {targets}", file)
+      for promise in report.promises().filter(promise => promise.strength is not none) {
+        if strongest.promises().has(promise) { left_alone += 1 } else { turned_down += 1 }
       }
     }
   })

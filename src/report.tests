@@ -3,45 +3,31 @@ import big { Integer }
 import ./fleet { amount, ship_with }
 import ./fractions { Fraction }
 import ./model { Design, bristling_design, titles }
+import ./printout { Burn, Firing, Printout, Strength }
 import ./ship_file
 
-fn report_on(ship: Ship, targets: Targets = Targets {}) -> Text {
-  write(Survey.of(ship), [], none, targets)
-}
-
-// Returns the lines of the section with this heading.
-fn section(report: Str, heading: Str) -> List<Text> {
-  found = report.split_text("\n\n").first_where(text => text.starts_with(heading))
-    else panic("no such section")
-  found.lines()[1..].map(line => Text(line))
+fn report_on(ship: Ship, targets: Targets = Targets {}) -> Printout {
+  Printout(write(Survey.of(ship), [], none, targets))
 }
 
 fn number(text: Str) -> Integer { Integer.parse_decimal(text) else panic("not a number") }
-
-// Returns the words of each row that the firing table has for a maneuver.
-fn rows_for(report: Str, title: Str) -> List<List<Text>> {
-  var rows = List<List<Text>>(), is_wanted = false
-  for line in section(report, "Firing table") {
-    if not line.starts_with("   ") { is_wanted = line.starts_with("  {title} ") }
-    if is_wanted { rows.push(line.words().map(word => Text(word))) }
-  }
-
-  rows
-}
 
 fn read_throttle(text: Str) -> (Integer, Integer) {
   (above, below) = text.cut('/')
   (number(above), number(below else "1"))
 }
 
+fn listed(report: Printout, title: Str) -> Firing {
+  report.firing(title) else panic("it isn't in the firing table")
+}
+
 // Fires the thrusters that the table lists for a maneuver, and returns the model's six outputs.
-fn fly(design: Design, report: Str, title: Str) -> List<Fraction> {
+fn fly(design: Design, firing: Firing) -> List<Fraction> {
   var totals = List.filled(6, Fraction(number("0"), number("1")))
-  for row in rows_for(report, title) {
-    [.., name, _, throttle] = row else panic("a row is too short")
-    (top, bottom) = read_throttle(throttle)
+  for burn in firing.burns {
+    (top, bottom) = read_throttle(burn.throttle)
     expect top.sign() > 0 and top.compare(bottom) <= 0
-    output = design.outputs()[name[1..].to_int() else panic("not a thruster")]
+    output = design.outputs()[burn.thruster[1..].to_int() else panic("not a thruster")]
     for motion, edit total in totals {
       added = top.mul_int(output[motion]).mul(total.denominator)
       total = Fraction(total.numerator.mul(bottom).add(added), total.denominator.mul(bottom))
@@ -51,23 +37,18 @@ fn fly(design: Design, report: Str, title: Str) -> List<Fraction> {
   totals
 }
 
-fn is_missing(report: Str, title: Str) -> Bool {
-  section(report, "Missing maneuvers").any(line => line.starts_with("  {title} "))
-}
-
 test "the printed throttles are in range, and fly each maneuver with no side effects" {
   var flown = 0
   for seed in 0..60 {
     design = bristling_design(u64(seed))
     report = report_on(ship_file.parse(design.file()))
     for at, title in titles {
+      expect report.missing().has(title) == (report.firing(title) is none)
+      firing = report.firing(title) else continue
       var expected = List.filled(6, 0)
-      if not is_missing(report, title) {
-        expected[at / 2] = if at % 2 == 0 { 1 } else { -1 }
-        flown += 1
-      }
-
-      expect fly(design, report, title).map(total => total.numerator.sign()) == expected
+      expected[at / 2] = if at % 2 == 0 { 1 } else { -1 }
+      expect fly(design, firing).map(total => total.numerator.sign()) == expected
+      flown += 1
     }
   }
 
@@ -90,9 +71,10 @@ test "each printed strength is the force or torque that the printed throttles ma
     design = bristling_design(u64(seed))
     report = report_on(ship_file.parse(design.file()))
     for at, title in titles {
-      if is_missing(report, title) { continue }
-      [_, _, kind, strength, _, _, _] = rows_for(report, title)[0] else panic("not a first row")
-      total = fly(design, report, title)[at / 2]
+      if report.missing().has(title) { continue }
+      firing = listed(report, title)
+      Strength { kind, number: strength } = firing.strength
+      total = fly(design, firing)[at / 2]
       if title.starts_with("slide") {
         expect kind == "force" and is_shown_as(total.numerator.abs(), total.denominator, strength)
         slides += 1
@@ -109,11 +91,10 @@ test "each printed strength is the force or torque that the printed throttles ma
 }
 
 // Returns the name and the exact throttle of each thruster that fires, multiplied by `factor`.
-fn throttles_times(factor: Fraction, report: Str, title: Str) -> List<(Text, Fraction)> {
-  rows_for(report, title).map(row => {
-    [.., name, _, throttle] = row else panic("a row is too short")
-    (top, bottom) = read_throttle(throttle)
-    (copy name, Fraction(top.mul(factor.numerator), bottom.mul(factor.denominator)))
+fn throttles_times(factor: Fraction, firing: Firing) -> List<(Text, Fraction)> {
+  firing.burns.map(burn => {
+    (top, bottom) = read_throttle(burn.throttle)
+    (copy burn.thruster, Fraction(top.mul(factor.numerator), bottom.mul(factor.denominator)))
   })
 }
 
@@ -127,19 +108,20 @@ test "with targets, the same mixes give N or else all that they can, and the tab
     (force, torque) = (1 + seed % 13, 1 + seed * 2)
     plain = report_on(ship)
     report = report_on(ship, Targets { force: amount(force), torque: amount(torque) })
+    expect report.missing() == plain.missing()
     for at, title in titles {
-      expect is_missing(report, title) == is_missing(plain, title)
-      if is_missing(plain, title) { continue }
+      if plain.missing().has(title) { continue }
+      (strongest, firing) = (listed(plain, title), listed(report, title))
 
       // The model's torques are multiplied by the ship's mass.
       (target, unit) = if at < 6 { (force, 1) } else { (torque, design.parts.sum(part => part.0)) }
-      most = fly(design, plain, title)[at / 2]
+      most = fly(design, strongest)[at / 2]
       needed = Fraction(most.denominator.mul_int(target * unit), most.numerator.abs())
       factor = if needed.is_above(one) { one } else { needed }
-      expect throttles_times(one, report, title) == throttles_times(factor, plain, title)
+      expect throttles_times(one, firing) == throttles_times(factor, strongest)
 
-      [_, _, _, strength, _, _, _] = rows_for(report, title)[0] else panic("not a first row")
-      total = fly(design, report, title)[at / 2]
+      strength = firing.strength.number
+      total = fly(design, firing)[at / 2]
       expect is_shown_as(total.numerator.abs(), total.denominator.mul_int(unit), strength)
       if needed.is_above(one) {
         fell_short += 1
@@ -157,12 +139,11 @@ test "each printed power is the exact throttle as a percentage" {
   var rounded = 0
   for seed in 0..60 {
     report = report_on(ship_file.parse(bristling_design(u64(seed)).file()))
-    for row in titles.flat_map(title => rows_for(report, title)) {
-      [.., power, throttle] = row else panic("a row is too short")
-      (top, bottom) = read_throttle(throttle)
-      expect power.strip_suffix("%") is some(percent)
+    for burn in report.firings().flat_map(firing => firing.burns) {
+      (top, bottom) = read_throttle(burn.throttle)
+      expect burn.power.strip_suffix("%") is some(percent)
         and is_shown_as(top.mul_int(100), bottom, percent)
-      if power.starts_with("~") { rounded += 1 }
+      if burn.power.starts_with("~") { rounded += 1 }
     }
   }
 
@@ -175,11 +156,12 @@ test "breaking a thruster costs exactly the maneuvers that were printed beside i
   for seed in 0..20 {
     ship = ship_file.parse(bristling_design(u64(seed)).file())
     before = report_on(ship)
-    warnings = section(before, "Thrusters you can't afford to lose")
+    warnings = before.lines(:vital)
     for thruster in ship.thrusters {
       after = report_on(ship.without([thruster.name]))
+      lost = after.missing().filter(title => not before.missing().has(title))
       for title in titles {
-        is_lost = is_missing(after, title) and not is_missing(before, title)
+        is_lost = lost.has(title)
         expect is_lost
           == warnings.any(line => line.starts_with("  {thruster.name} ") and line.contains(title))
         if is_lost { losses += 1 }
@@ -192,15 +174,17 @@ test "breaking a thruster costs exactly the maneuvers that were printed beside i
 
 test "a ship with no thrusters has nothing to fire or to lose" {
   report = report_on(ship_file.parse("part rock mass 1 at 0 0 0"))
-  expect report.starts_with("Can it steer? No. It can do 0 of the 12 maneuvers.\n")
-  expect section(report, "Firing table") == ["  none"]
-  expect titles.all(title => is_missing(report, title))
-  expect section(report, "Thrusters you can't afford to lose") == ["  none"]
+  expect report.section(:verdict) == "Can it steer? No. It can do 0 of the 12 maneuvers."
+  expect report.lines(:firing) == ["  none"]
+  expect report.missing() == titles
+  expect report.lines(:vital) == ["  none"]
 }
 
 test "a long firing table has a whole row for every thruster" {
-  rows = rows_for(report_on(ship_with(List.filled(1200, "at 0 0 0 push 1 0 0"))), "slide forward")
-  expect rows.size == 1200
-  expect rows[0] == ["slide", "forward", "force", "1200", "t0", "100%", "1"]
-  for at in 1..rows.size { expect rows[at] == ["t{at}", "100%", "1"] }
+  firing = listed(report_on(ship_with(List.filled(1200, "at 0 0 0 push 1 0 0"))), "slide forward")
+  expect firing.strength == Strength { kind: "force", number: "1200" }
+  expect firing.burns.size == 1200
+  for at, burn in firing.burns {
+    expect burn == Burn { thruster: "t{at}", power: "100%", throttle: "1" }
+  }
 }
