@@ -2,6 +2,7 @@
 import random
 import server/scenarios { CommandResult, run_command, start_command }
 import ./fleet { hull, scout, tug, tug_with_brake, tug_with_spots }
+import ./command/tool { report_from, with_tool }
 import ./model { random_design, titles }
 import ./printout { Printout, Section }
 
@@ -35,10 +36,6 @@ const tug_report = """
     right  needed to slide forward
 
   """
-
-fn with_tool(scene: fn()) {
-  scenarios.run(main, autostart: false, files: [("tug", tug)], scene)
-}
 
 test "prints the report for a file or for standard input" with scenarios {
   expected = CommandResult { exit_code: 1, stdout: tug_report }
@@ -116,67 +113,6 @@ test "a ship that can do everything exits with 0" with scenarios {
   })
 }
 
-test "breaking a vital thruster costs just the maneuvers that were listed for it" with scenarios {
-  with_tool(() => {
-    expect run_command("-", input: scout).stdout.contains("  brake         needed to slide back\n")
-    ran = run_command("- --broken brake", input: scout)
-    expect ran.exit_code == 1
-    expect ran.stdout.contains("It can do 11 of the 12 maneuvers.\nBroken thrusters: brake\n")
-    expect ran.stdout.contains(
-      "Missing maneuvers\n  slide back  no thruster pushes the ship this way\n\n"
-    )
-    expect ran.stdout.count("brake") == 1
-  })
-}
-
-test "either main engine can go, but not both" with scenarios {
-  with_tool(() => {
-    expect run_command("- -b main-left", input: scout).exit_code == 0
-    expect run_command("- -b main-right", input: scout).exit_code == 0
-    ran = run_command("- -b main-left -b main-right", input: scout)
-    expect ran.exit_code == 1 and ran.stdout.contains("\nBroken thrusters: main-left, main-right\n")
-  })
-}
-
-// A name that comes from a list with CR LF line endings still has its CR.
-test "a stray CR in a broken thruster's name doesn't garble the report" with scenarios {
-  with_tool(() => {
-    ran = run_command("- -b 'main-left\r' -b brake", input: scout)
-    expect ran.stdout.contains("\nBroken thrusters: main-left, brake\n")
-  })
-}
-
-// One way to type the name of one of the tug's thrusters.
-data Spelling { is_left: Bool, in_capitals: Bool, before: Padding, after: Padding }
-type Spellings = List<Spelling> where it.size <= 4
-
-table Padding | text: Str {
-  nothing     | ""
-  space       | " "
-  tab         | "\t"
-  cr          | "\r"
-  lf          | "\n"
-  separator   | "\u{2028}"
-}
-
-fn Spelling.typed(self) -> Text {
-  name = if @is_left { "left" } else { "right" }
-  "{@before.text}{if @in_capitals { name.upper_ascii() } else { name }}{@after.text}"
-}
-
-test "only which thrusters are broken matters, not how they're typed" (spellings: Spellings)
-    with scenarios {
-  var names = List<Text>()
-  if spellings.any(spelling => spelling.is_left) { names.push("left") }
-  if spellings.any(spelling => not spelling.is_left) { names.push("right") }
-  with_tool(() => {
-    ran = run_command("tug{spellings.map(spelling => " -b '{spelling.typed()}'").join("")}")
-    expect ran == run_command("tug{names.map(name => " -b {name}").join("")}")
-    expect ran.stdout.lines()[1]
-      == if names.is_empty() { "" } else { "Broken thrusters: {names.join(", ")}" }
-  })
-}
-
 fn titles_where(f: fn(Int) -> Bool) -> List<Text> {
   List.filled_by(titles.size, at => at).filter(f).map(at => copy titles[at])
 }
@@ -214,136 +150,6 @@ test "the whole report matches the model, with up to two thrusters broken" with 
   })
 
   expect possible > 100 and warnings > 100
-}
-
-fn refusal(message: Str) -> CommandResult {
-  CommandResult { exit_code: 2, stderr: "steer: {message}\n" }
-}
-
-test "bad input gets a message and no report" with scenarios {
-  with_tool(() => {
-    expect run_command("nothing") == refusal("\"nothing\": no such file or folder")
-    expect run_command("-", input: "{tug}\npart fin mass 0.5 at 0 0 0")
-      == refusal("line 5: 0.5 isn't a whole number")
-    expect run_command("-", input: "")
-      == refusal("the ship weighs nothing, so add a line like this: part hull mass 40 at 0 0 0")
-    expect run_command("tug --broken lefty")
-      == refusal("--broken: there's no thruster called lefty")
-    expect run_command("").exit_code == 2
-  })
-}
-
-test "a complaint gives the code of a byte order mark that's on a later line" with scenarios {
-  input = "{hull}\u{feff}thruster jet at 0 0 0 push 1 0 0\n"
-  with_tool(() => {
-    expect run_command("-", input: input) == refusal(
-      "line 2: a line starts with part, thruster or spot, but this one starts with \u{feff}thruster"
-        + " (this line has an invisible character, U+FEFF)"
-    )
-  })
-}
-
-test "a complaint gives the code of a zero-width space in a broken thruster's name" with scenarios {
-  with_tool(() => {
-    expect run_command("tug --broken 'left\u{200b}'") == refusal(
-      "--broken: there's no thruster called left\u{200b}"
-        + " (this name has an invisible character, U+200B)"
-    )
-  })
-}
-
-// One from each of Unicode's ranges of default ignorable characters.
-const invisibles: List<(Text, Text)> = [
-  ("\u{ad}", "U+00AD"),
-  ("\u{34f}", "U+034F"),
-  ("\u{61c}", "U+061C"),
-  ("\u{115f}", "U+115F"),
-  ("\u{17b5}", "U+17B5"),
-  ("\u{180e}", "U+180E"),
-  ("\u{200d}", "U+200D"),
-  ("\u{202e}", "U+202E"),
-  ("\u{2060}", "U+2060"),
-  ("\u{3164}", "U+3164"),
-  ("\u{fe0f}", "U+FE0F"),
-  ("\u{feff}", "U+FEFF"),
-  ("\u{ffa0}", "U+FFA0"),
-  ("\u{fff0}", "U+FFF0"),
-  ("\u{1bca0}", "U+1BCA0"),
-  ("\u{1d173}", "U+1D173"),
-  ("\u{e0001}", "U+E0001"),
-]
-
-// Good lines, and then one with each kind of mistake.
-fn sample_lines() -> List<List<u8>> {
-  lines: List<Text> = [
-    "# note",
-    "part fin mass 1 at 0 0 0",
-    "thruster jet at 0 0 0 push 1 0 0 # note",
-    "spot at 1 2 3 push up",
-    "engine # note",
-    "part fin",
-    "thruster jet#1",
-    "spot",
-    "spot at 1 2 x",
-    "spot at 1 2 3 push in",
-    "part fin mass -1 at 0 0 0",
-    "thruster \u{7} at 0 0 0 push 1 0 0",
-    "thruster left at 0 0 0 push 1 0 0",
-    "part fin mass 1 at 0 0 0 #\rspot",
-  ]
-  lines.map(line => copy line.bytes) + [concat(["part caf", [0xe9], " mass 1 at 0 0 0 # note"])]
-}
-
-test "any refused line gives its first invisible character, unless that's in a comment"
-    with scenarios {
-  set_time_limit(120s)
-  var with_code = 0, without_code = 0
-  with_tool(() => {
-    for number, line in sample_lines() {
-      for at in 0..=line.size {
-        (first, code) = invisibles[(number + at) % invisibles.size]
-        second = if at % 2 == 0 { "\u{200b}" } else { "" }
-        ran = run_command("-", input: concat(["{tug}\n", line[..at], first, line[at..], second]))
-        if ran.exit_code != 2 { continue }
-        expect ran.stdout == "" and ran.stderr.starts_with("steer: line 5: ")
-        if line[..at].has('#') {
-          expect not ran.stderr.contains("U+")
-          without_code += 1
-        } else {
-          expect ran.stderr.count("U+") == 1 and ran.stderr.contains(code)
-          with_code += 1
-        }
-      }
-    }
-  })
-
-  expect with_code > 200 and without_code == 20
-}
-
-test "any refused name gives its first invisible character, even after a #" with scenarios {
-  with_tool(() => {
-    for (first, code) in invisibles {
-      for name in ["{first}", "{first}left", "le{first}ft\u{200b}", "left#{first}"] {
-        ran = run_command("tug -b right -b '{name}'")
-        expect ran.exit_code == 2 and ran.stderr.count("U+") == 1 and ran.stderr.contains(code)
-      }
-    }
-  })
-}
-
-test "a complaint gives no code for what's visible, elsewhere or the file's first mark"
-    with scenarios {
-  accepted = "\u{feff}{tug}\nthruster a\u{200b} at 0 0 0 push 1 0 0"
-  with_tool(() => {
-    expect run_command("- -b 'a\u{200b}'", input: accepted).exit_code == 1
-    expect run_command("- -b 'a\u{200b}' -b fus\u{e9}e", input: accepted)
-      == refusal("--broken: there's no thruster called fus\u{e9}e")
-    expect run_command("-", input: "{accepted}\nspot\u{a0}at 0 0 \u{2212}1\n\u{200b}")
-      == refusal("line 6: \u{2212}1 isn't a whole number")
-    expect run_command("-", input: "\u{feff}spot at 0 0 x")
-      == refusal("line 1: x isn't a whole number")
-    expect run_command("-", input: "\u{feff}\u{feff}{tug}").stderr.contains("U+FEFF")
-  })
 }
 
 // Expects the report and the exit code that she'd get without --suggest, and then these sections.
@@ -538,10 +344,6 @@ test "suggests nothing for a ship that can do everything" with scenarios {
   expect_suggestion(scout, "4", sections)
 }
 
-fn report_from(arguments: Str, file: Str) -> Printout {
-  Printout(run_command(arguments, input: file).stdout)
-}
-
 // Pastes every line of the report's plan into the file, and expects a run with these arguments to
 // give just what was promised.
 fn expect_promises_kept(report: Printout, arguments: Str, file: Str) {
@@ -639,24 +441,6 @@ test "a plan is as good in another order of the spots, or else it has the caveat
   })
 
   expect by_size.all(count => count >= 10) and differed > 0
-}
-
-test "a bad spot, a bad push or too many places gets a message and no report" with scenarios {
-  spots = List.filled_by(51, x => "\nspot at {x} 0 0").join("")
-  with_tool(() => {
-    expect run_command("- --suggest 4", input: "{tug}\nspot at 3 0 0\nspot at 0 2 0 push sideways")
-      == refusal("line 6: sideways isn't forward, back, left, right, up or down")
-    expect run_command("- --suggest 4", input: "{tug}{spots}") == refusal(
-      "--suggest: there are 51 different places to try, but the limit is 50, so pick fewer with"
-        + " spot lines"
-    )
-    expect run_command("-", input: "{tug}{spots}").stdout == tug_report
-
-    for push in ["0", "-0", "-3", "1.5", "1e3", "lots", "''", "' 4'", ""] {
-      ran = run_command("tug --suggest {push}")
-      expect ran.exit_code == 2 and ran.stdout == "" and ran.stderr.contains("--suggest")
-    }
-  })
 }
 
 test "a push can be as long as she likes" with scenarios {
@@ -861,53 +645,12 @@ test "a huge N changes nothing, and promises no more than the ship can give" wit
   })
 }
 
-test "a bad N gets a complaint that names its option, and no report" with scenarios {
-  with_tool(() => {
-    for (option, other) in [("--force", "--torque"), ("--torque", "--force")] {
-      for number in ["0", "-0", "-3", "2.5", "1/2", "1e3", "lots", "''", "' 4'", ""] {
-        for before in ["", "{other} 8"] {
-          ran = run_command("tug {before} {option} {number}")
-          expect ran.exit_code == 2 and ran.stdout == ""
-          expect ran.stderr.contains(option) and not ran.stderr.contains(other)
-        }
-      }
-    }
-  })
-}
-
-test "an option that takes a number is refused if it's given twice" with scenarios {
-  with_tool(() => {
-    for option in ["--force", "--torque", "--suggest"] {
-      for first in ["abc", "0", "5", "8"] {
-        for again in ["{option} 8", "{option}=8", "-b left {option} 8", "{option} abc"] {
-          ran = run_command("{option} {first} tug {again}")
-          expect ran.exit_code == 2 and ran.stdout == "" and ran.stderr.contains(option)
-        }
-      }
-    }
-  })
-}
-
 test "the help shows how to write a ship" with scenarios {
   with_tool(() => {
     help = run_command("--help").stdout
     expect help.contains("thruster main at -5 0 0 push 9 0 0")
     expect help.contains("--suggest PUSH") and help.contains("spot at -3 5 0 push up down")
     expect help.contains("--force N") and help.contains("--torque N")
-  })
-}
-
-test "a damaged file is reported on or refused" (position: u16, new_byte: u8?) with scenarios {
-  var input = copy tug.bytes
-  index = Int(position) % input.size
-  if new_byte is some(byte) { input[index] = byte } else { input.truncate(index) }
-  with_tool(() => {
-    ran = run_command("-", input: input)
-    if ran.exit_code == 2 {
-      expect ran.stdout == "" and ran.stderr.starts_with("steer: ")
-    } else {
-      expect ran.stdout.starts_with("Can it steer? ") and ran.stderr == ""
-    }
   })
 }
 
