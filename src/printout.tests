@@ -12,6 +12,9 @@ pub table Section | starts_with: Str {
   promises        | "With them added\n"
 }
 
+// The last line of a plan of two or more.
+pub const caveat = "  # A better plan may exist. Try other spot lines, or another order."
+
 // For "force ~3.5", the kind is "force" and the number is "~3.5".
 pub data Strength { kind: Text, number: Text }
 
