@@ -1,6 +1,6 @@
 // A mistake in the file or on the command line gets a complaint, and no report.
 import server/scenarios { run_command }
-import /src/fleet { tug }
+import /src/fleet { hull, tug }
 import ./tool { refusal, with_tool }
 
 test "bad input gets a message and no report" with scenarios {
@@ -8,11 +8,36 @@ test "bad input gets a message and no report" with scenarios {
     expect run_command("nothing") == refusal("\"nothing\": no such file or folder")
     expect run_command("-", input: "{tug}\npart fin mass 0.5 at 0 0 0")
       == refusal("line 5: 0.5 isn't a whole number")
-    expect run_command("-", input: "")
-      == refusal("the ship weighs nothing, so add a line like this: part hull mass 40 at 0 0 0")
+    for input in ["", "part sticker mass 0 at 0 0 0\nthruster main at 0 0 0 push 1 0 0\n"] {
+      expect run_command("-", input: input)
+        == refusal("the ship weighs nothing, so add a line like this: part hull mass 40 at 0 0 0")
+    }
+
     expect run_command("tug --broken lefty")
       == refusal("--broken: there's no thruster called lefty")
     expect run_command("").exit_code == 2
+  })
+}
+
+test "a thruster that a comment would hide is pointed out" with scenarios {
+  with_tool(() => {
+    expect run_command("-", input: "{hull}# brakes\rthruster brake at 2 0 0 push -1 0 0\n")
+      == refusal(
+        "line 2: an unusual line break in this comment hides what follows, so use LF or CR LF line"
+          + " endings"
+      )
+  })
+}
+
+test "only the first mistake is pointed out" with scenarios {
+  input = """
+    {hull}thruster main at 0 0 0 push 1 0 0
+    thruster MAIN at 1 0 0 push 1 0 0
+    part fin mass -1 at 0 0 0
+    """
+  with_tool(() => {
+    expect run_command("-", input: input)
+      == refusal("line 3: there's already a thruster called MAIN")
   })
 }
 
