@@ -1,7 +1,8 @@
 // The new thrusters that she could add.
 import big { Integer }
 import unicode
-import ./ships { Ship, Thruster, is_same_name }
+import ./names { are_different, has_name }
+import ./ships { Ship, Thruster }
 import ./spots { Direction, Spot }
 import ./vectors { Vector }
 
@@ -103,23 +104,17 @@ pub fn Choice.thruster(self, name: Str, push: Integer) -> Thruster {
   Thruster { name, place: @place, push: @direction.unit().times(push) }
 }
 
-pub spec fn are_different(names: [Text]) -> Bool {
-  every at, name in names {
-    every earlier in names[..at] { not is_same_name(earlier, name) }
-  }
-}
-
 // Returns new-1, new-2 and so on, skipping the names that her file has already.
 pub fn new_names(design: Ship, count: Size) -> List<Text> {
   claim result.size == count
-  claim every name in result { not design.has_thruster(name) }
+  claim every name in result { not has_name(design.thrusters, name) }
   claim are_different(result)
 
   var taken = Set.of(design.thrusters.map(thruster => unicode.name_key(thruster.name)))
   var names = List<Text>(), number = 0
   while names.size < count {
     invariant every name in names {
-      taken.has(unicode.name_key(name)) and not design.has_thruster(name)
+      taken.has(unicode.name_key(name)) and not has_name(design.thrusters, name)
     }
 
     invariant every thruster in design.thrusters { taken.has(unicode.name_key(thruster.name)) }

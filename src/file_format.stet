@@ -3,7 +3,8 @@ import big { Integer }
 import system
 import unicode
 import ./balance { Part }
-import ./ships { Thruster, is_same_name }
+import ./names { is_same_name }
+import ./ships { Thruster }
 import ./spots { Direction, Spot }
 import ./vectors { Vector }
 
@@ -102,10 +103,4 @@ pub spec fn is_aboard(line: [u8], thrusters: [Thruster]) -> Bool {
   words = words_in(text)
   if words.is_empty() or words[0] != "thruster" { return true }
   words.size > 1 and any thruster in thrusters { thruster.name == words[1] }
-}
-
-pub spec fn have_different_names(thrusters: [Thruster]) -> Bool {
-  every at, thruster in thrusters {
-    every earlier in thrusters[..at] { not is_same_name(earlier.name, thruster.name) }
-  }
 }

@@ -5,6 +5,7 @@ import system
 import ./amounts { Amount }
 import ./choices { has_too_many_places }
 import ./file_format { parts_in, spots_in, thrusters_in }
+import ./names { has_name }
 import ./plans { Plan }
 import ./report
 import ./ship_file
@@ -113,7 +114,7 @@ fn main() -> u8 {
       if ship_file.parse(input) returns design {
         (report.write called)
           == ((options.suggest is none or not has_too_many_places(design.spots, design.thrusters))
-            and every name in options.broken { design.has_thruster(name) })
+            and every name in options.broken { has_name(design.thrusters, name) })
       } else {
         report.write never called
       }

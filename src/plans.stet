@@ -2,8 +2,8 @@
 // checked.
 import big { Integer }
 import ./choices { Choice, has_too_many_places, is_offered, new_names, offered_by }
-import ./file_format { have_different_names }
 import ./maneuvers { Maneuver }
+import ./names { are_different, has_name, names_of }
 import ./planner
 import ./ships { Ship, Thruster }
 import ./solver { Survey, can_do, costs_a_maneuver, is_possible }
@@ -32,7 +32,8 @@ spec fn can_do_as_much(fitted: Ship, loaded: Ship) -> Bool {
 
 // True if her file could take these thrusters without repeating a name.
 spec fn can_join(added: [Thruster], design: Ship) -> Bool {
-  have_different_names(added) and every thruster in added { not design.has_thruster(thruster.name) }
+  are_different(names_of(added))
+    and every thruster in added { not has_name(design.thrusters, thruster.name) }
 }
 
 spec fn are_her_choices(added: [Thruster], design: Ship, push: Int) -> Bool {

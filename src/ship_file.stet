@@ -4,11 +4,12 @@ import system
 import unicode
 import ./balance { Part, total_mass }
 import ./file_format {
-  are_valid, directions_in, has_break_in_comment, have_different_names, is_aboard, is_valid,
-  number_in, part_from, part_on, parts_in, spot_from, spot_on, spots_in, thruster_from, thruster_on,
-  thrusters_in, vector_in,
+  are_valid, directions_in, has_break_in_comment, is_aboard, is_valid, number_in, part_from,
+  part_on, parts_in, spot_from, spot_on, spots_in, thruster_from, thruster_on, thrusters_in,
+  vector_in,
 }
 import ./invisible
+import ./names { are_different, names_of }
 import ./ships { Ship, Thruster }
 import ./spots { Direction, Spot }
 import ./vectors { Vector }
@@ -202,7 +203,7 @@ pub fn parse(input: [u8]) -> Ship {
     every line in lines { is_aboard(line, result.thrusters) }
   }
 
-  claim if succeeds { have_different_names(result.thrusters) }
+  claim if succeeds { are_different(names_of(result.thrusters)) }
 
   var draft = Draft {}
   for index, line in lines_in(input) {
@@ -211,7 +212,7 @@ pub fn parse(input: [u8]) -> Ship {
     invariant draft.thrusters == thrusters_in(lines[..index])
     invariant draft.spots == spots_in(lines[..index])
     invariant every earlier in lines[..index] { is_aboard(earlier, draft.thrusters) }
-    invariant have_different_names(draft.thrusters)
+    invariant are_different(names_of(draft.thrusters))
 
     draft.add_line(line) catch mistake {
       (before_comment, _) = line.cut('#')

@@ -1,8 +1,8 @@
 // A ship, and what each of its thrusters does to it.
 import big { Integer }
-import unicode
 import ./balance { Balance, Part, total_mass }
 import ./invisible
+import ./names { has_name, is_called, is_same_name }
 import ./spots { Spot }
 import ./vectors { Axis, Vector }
 
@@ -103,23 +103,10 @@ pub fn Ship.of(
   Ship { parts, thrusters, spots, balance, effects }
 }
 
-// Two names are the same if they differ only in capitals, or in how an accent was typed.
-pub spec fn is_same_name(a: Str, b: Str) -> Bool { unicode.name_key(a) == unicode.name_key(b) }
-
-fn Thruster.is_called(self, name: Str) -> Bool {
-  claim result == is_same_name(@name, name)
-
-  unicode.name_key(@name) == unicode.name_key(name)
-}
-
 pub type NoSuchThruster { pub name: Text }
 
 pub fn NoSuchThruster.message(self) -> Text {
   "there's no thruster called {@name}{invisible.remark("name", invisible.first_in(@name))}"
-}
-
-pub spec fn Ship.has_thruster(self, name: Str) -> Bool {
-  any thruster in @thrusters { is_same_name(thruster.name, name) }
 }
 
 pub spec fn Thruster.works(self, broken: [Text]) -> Bool {
@@ -130,13 +117,16 @@ pub spec fn Thruster.works(self, broken: [Text]) -> Bool {
 pub fn Ship.thrusters_called(self, names: [Text]) -> List<Thruster> {
   claim result == @thrusters.filter(thruster => not thruster.works(names))
 
-  @thrusters.filter(thruster => names.any(name => thruster.is_called(name)))
+  @thrusters.filter(thruster => names.any(name => is_called(thruster, name)))
 }
 
 // Returns the same ship with only its working thrusters.
 pub fn Ship.without(self, broken: [Text]) -> Ship {
-  claim succeeds == every name in broken { @has_thruster(name) }
-  claim if fails unknown { broken.has(unknown.name) and not @has_thruster(unknown.name) }
+  claim succeeds == every name in broken { has_name(@thrusters, name) }
+  claim if fails unknown {
+    broken.has(unknown.name) and not has_name(@thrusters, unknown.name)
+  }
+
   claim if succeeds { result.parts == @parts }
   claim if succeeds {
     result.thrusters == @thrusters.filter(thruster => thruster.works(broken))
@@ -150,18 +140,18 @@ pub fn Ship.without(self, broken: [Text]) -> Ship {
   }
 
   claim if succeeds {
-    every name in broken { not result.has_thruster(name) }
+    every name in broken { not has_name(result.thrusters, name) }
   }
 
   for name in broken {
-    if not @thrusters.any(thruster => thruster.is_called(name)) { fail NoSuchThruster { name } }
+    if not @thrusters.any(thruster => is_called(thruster, name)) { fail NoSuchThruster { name } }
   }
 
   var working = List<Thruster>()
   for at, thruster in @thrusters {
     invariant working == @thrusters[..at].filter(each => each.works(broken))
 
-    if not broken.any(name => thruster.is_called(name)) { working.push(thruster) }
+    if not broken.any(name => is_called(thruster, name)) { working.push(thruster) }
   }
 
   Ship.of(@parts, working, @spots) else panic("the parts still have their mass")
