@@ -1,6 +1,7 @@
 // The new thrusters that she could add.
 import big { Integer }
 import unicode
+import ./blueprints { Blueprint }
 import ./names { are_different, has_name }
 import ./ships { Ship, Thruster }
 import ./spots { Direction, Spot }
@@ -23,12 +24,12 @@ spec fn is_allowed(choice: Choice, spots: [Spot]) -> Bool {
   }
 }
 
-// True if her file allows this choice. `design` still has its broken thrusters.
-pub spec fn is_offered(choice: Choice, design: Ship) -> Bool {
-  if design.spots.is_empty() {
-    any thruster in design.thrusters { thruster.place == choice.place }
+// True if her file allows this choice.
+pub spec fn is_offered(choice: Choice, blueprint: Blueprint) -> Bool {
+  if blueprint.spots.is_empty() {
+    any thruster in blueprint.thrusters { thruster.place == choice.place }
   } else {
-    is_allowed(choice, design.spots)
+    is_allowed(choice, blueprint.spots)
   }
 }
 
@@ -42,23 +43,23 @@ pub spec fn has_too_many_places(spots: [Spot], thrusters: [Thruster]) -> Bool {
   }
 }
 
-fn spots_on(design: Ship) -> List<Spot> {
-  claim every choice: Choice { is_allowed(choice, result) == is_offered(choice, design) }
+fn spots_on(blueprint: Blueprint) -> List<Spot> {
+  claim every choice: Choice { is_allowed(choice, result) == is_offered(choice, blueprint) }
   claim (Set.of(result.map(spot => spot.place)).size > 50)
-    == has_too_many_places(design.spots, design.thrusters)
+    == has_too_many_places(blueprint.spots, blueprint.thrusters)
 
-  if not design.spots.is_empty() { return design.spots }
-  design.thrusters.map(thruster => Spot { place: thruster.place, directions: Direction.all })
+  if not blueprint.spots.is_empty() { return blueprint.spots }
+  blueprint.thrusters.map(thruster => Spot { place: thruster.place, directions: Direction.all })
 }
 
 // Returns each of her choices once, in the order in which the file first offers them.
-pub fn offered_by(design: Ship) -> List<Choice> {
-  claim fails == has_too_many_places(design.spots, design.thrusters)
+pub fn offered_by(blueprint: Blueprint) -> List<Choice> {
+  claim fails == has_too_many_places(blueprint.spots, blueprint.thrusters)
   claim if succeeds {
-    every choice: Choice { result.has(choice) == is_offered(choice, design) }
+    every choice: Choice { result.has(choice) == is_offered(choice, blueprint) }
   }
 
-  spots = spots_on(design)
+  spots = spots_on(blueprint)
   places = Set.of(spots.map(spot => spot.place))
   if places.size > max_places { fail TooManyPlaces { count: places.size } }
 
@@ -78,10 +79,9 @@ pub fn offered_by(design: Ship) -> List<Choice> {
   choices
 }
 
-// True if there's room for this choice on `ship`, which has only her working thrusters. A spot line
-// is her word that there is.
-pub fn Choice.is_free(self, ship: Ship) -> Bool {
-  not ship.spots.is_empty() or ship.thrusters.all(thruster => thruster.place != @place)
+// True if there's room for this choice. A spot line is her word that there is.
+pub fn Choice.is_free(self, blueprint: Blueprint, ship: Ship) -> Bool {
+  not blueprint.spots.is_empty() or ship.thrusters.all(thruster => thruster.place != @place)
 }
 
 // True if the thruster is at this choice's place, and pushes its way with this force.
@@ -105,19 +105,19 @@ pub fn Choice.thruster(self, name: Str, push: Integer) -> Thruster {
 }
 
 // Returns new-1, new-2 and so on, skipping the names that her file has already.
-pub fn new_names(design: Ship, count: Size) -> List<Text> {
+pub fn new_names(blueprint: Blueprint, count: Size) -> List<Text> {
   claim result.size == count
-  claim every name in result { not has_name(design.thrusters, name) }
+  claim every name in result { not has_name(blueprint.thrusters, name) }
   claim are_different(result)
 
-  var taken = Set.of(design.thrusters.map(thruster => unicode.name_key(thruster.name)))
+  var taken = Set.of(blueprint.thrusters.map(thruster => unicode.name_key(thruster.name)))
   var names = List<Text>(), number = 0
   while names.size < count {
     invariant every name in names {
-      taken.has(unicode.name_key(name)) and not has_name(design.thrusters, name)
+      taken.has(unicode.name_key(name)) and not has_name(blueprint.thrusters, name)
     }
 
-    invariant every thruster in design.thrusters { taken.has(unicode.name_key(thruster.name)) }
+    invariant every thruster in blueprint.thrusters { taken.has(unicode.name_key(thruster.name)) }
 
     number += 1
     name = "new-{number}"

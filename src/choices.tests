@@ -1,4 +1,5 @@
-import ./fleet { hull_with, ship_with }
+import ./breakdowns { working_ship }
+import ./fleet { hull_with, thruster_lines }
 import ./ship_file
 
 // Each choice as its x and its direction.
@@ -24,10 +25,10 @@ test "there can be 50 different places, however often they're offered" {
   expect offers("{spots}spot at 0 0 1 push up") fails TooManyPlaces { count: 51 }
 
   thrusters = List.filled_by(200, at => "at {at % 50} 0 0 push 1 0 0")
-  expect offered_by(ship_with(thrusters)).size == 300
-  expect offered_by(ship_with(thrusters + ["at 0 0 1 push 1 0 0"])) fails TooManyPlaces {
-    count: 51,
-  }
+  expect offered_by(hull_with(thruster_lines(thrusters))).size == 300
+  expect offered_by(
+    hull_with(thruster_lines(thrusters + ["at 0 0 1 push 1 0 0"]))
+  ) fails TooManyPlaces { count: 51 }
 }
 
 test "a choice's thruster pushes the way that it's named" {
@@ -42,18 +43,20 @@ test "a choice's thruster pushes the way that it's named" {
 
 test "new names skip her thrusters' names in any capitals, but not her parts' names" {
   rest = "at 0 0 0 push 1 0 0\n"
-  design = ship_file.parse(
+  blueprint = ship_file.parse(
     "part new-2 mass 1 at 0 0 0\nthruster NEW-1 {rest}thruster New-3 {rest}thruster new-04 {rest}"
   )
-  expect new_names(design, 3) == ["new-2", "new-4", "new-5"]
+  expect new_names(blueprint, 3) == ["new-2", "new-4", "new-5"]
 }
 
 // The x of each place that has room, with these thrusters broken.
 fn free_places(lines: Str, broken: [Text]) -> List<Text> {
-  design = hull_with(lines)
-  ship = design.without(broken)
+  blueprint = hull_with(lines)
+  ship = working_ship(blueprint, broken)
   Set.of(
-    offered_by(design).filter(choice => choice.is_free(ship)).map(choice => "{choice.place.x}")
+    offered_by(blueprint)
+      .filter(choice => choice.is_free(blueprint, ship))
+      .map(choice => "{choice.place.x}")
   ).keys()
 }
 

@@ -3,6 +3,7 @@ import cli
 import io
 import system
 import ./amounts { Amount }
+import ./breakdowns { broken_thrusters, working_ship, works }
 import ./choices { has_too_many_places }
 import ./file_format { parts_in, spots_in, thrusters_in }
 import ./names { has_name }
@@ -61,8 +62,8 @@ spec fn is_her_ship(ship: Ship, broken: [Thruster]) -> Bool {
     any io.Reader.read_all(_, _) returned input {
       listed = thrusters_in(ship_file.lines_in(input))
       ship.parts == parts_in(ship_file.lines_in(input))
-        and ship.thrusters == listed.filter(thruster => thruster.works(options.broken))
-        and broken == listed.filter(thruster => not thruster.works(options.broken))
+        and ship.thrusters == listed.filter(thruster => works(thruster, options.broken))
+        and broken == listed.filter(thruster => not works(thruster, options.broken))
     }
   }
 }
@@ -71,12 +72,12 @@ spec fn is_her_ship(ship: Ship, broken: [Thruster]) -> Bool {
 spec fn is_her_plan(plan: Plan?, ship: Ship) -> Bool {
   any cli.read<Options>(_, _, _, _, _) returned options {
     any io.Reader.read_all(_, _) returned input {
-      any ship_file.parse(_) returned design {
+      any ship_file.parse(_) returned blueprint {
         lines = ship_file.lines_in(input)
-        design.thrusters == thrusters_in(lines)
-          and design.spots == spots_in(lines)
+        blueprint.thrusters == thrusters_in(lines)
+          and blueprint.spots == spots_in(lines)
           and if options.suggest is some(push) {
-            plan is some(given) and given.is_right(design, ship, push.number.value())
+            plan is some(given) and given.is_right(blueprint, ship, push.number.value())
           } else {
             plan is none
           }
@@ -111,10 +112,11 @@ fn main() -> u8 {
   // places. Whatever gets none exits with 2.
   claim every cli.read<Options>(_, _, _, _, _) returned options {
     every io.Reader.read_all(_, _) returned input {
-      if ship_file.parse(input) returns design {
+      if ship_file.parse(input) returns blueprint {
         (report.write called)
-          == ((options.suggest is none or not has_too_many_places(design.spots, design.thrusters))
-            and every name in options.broken { has_name(design.thrusters, name) })
+          == ((options.suggest is none
+              or not has_too_many_places(blueprint.spots, blueprint.thrusters))
+            and every name in options.broken { has_name(blueprint.thrusters, name) })
       } else {
         report.write never called
       }
@@ -130,16 +132,19 @@ fn main() -> u8 {
     return complain(:bad_input, "{e}")
   }
 
-  design = ship_file.parse(input) catch problem { return complain(:bad_input, problem.message()) }
-  ship = design.without(options.broken) catch e {
+  blueprint = ship_file.parse(input) catch problem {
+    return complain(:bad_input, problem.message())
+  }
+
+  ship = working_ship(blueprint, options.broken) catch e {
     return complain(:bad_input, "--broken: {e.message()}")
   }
 
-  broken = design.thrusters_called(options.broken)
+  broken = broken_thrusters(blueprint, options.broken)
   survey = Survey.of(ship)
   var plan: Plan? = none
   if options.suggest is some(push) {
-    plan = Plan.of(design, survey, push.number) catch e {
+    plan = Plan.of(blueprint, survey, push.number) catch e {
       return complain(:bad_input, "--suggest: {e.message()}")
     }
   }

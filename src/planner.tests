@@ -2,12 +2,13 @@
 // checked.
 import big { Integer }
 import random
+import ./blueprints { Blueprint }
+import ./breakdowns { working_ship }
 import ./choices { Choice }
-import ./fleet { hull_with }
+import ./fleet { hull_with, ship_from }
 import ./fractions { Fraction }
 import ./model { bristling_design, random_design }
 import ./plans { Plan }
-import ./ship_file
 import ./ships { Thruster }
 import ./solver { Survey, solve }
 import ./spots { Direction }
@@ -27,7 +28,7 @@ fn random_puzzle(seed: Int, most: Int) -> Puzzle {
 
   push = Integer.from_int(1 + rng.below(5))
   Puzzle {
-    ship: ship_file.parse(design.file()),
+    ship: ship_from(design.file()),
     offered: offered.map(choice => choice.thruster("new", push)),
   }
 }
@@ -127,9 +128,9 @@ test "no swap strengthens a plan's weakest gain" {
   expect weaker > 300  // The random plans do have rivals.
 }
 
-// Returns a ship with no spot line, and the names of its broken thrusters. The grid is small, so
+// Returns a file with no spot line, and the names of its broken thrusters. The grid is small, so
 // that many plans tie, and a broken thruster often shares its place with a working one.
-fn random_wreck(seed: Int) -> (Ship, List<Text>) {
+fn random_wreck(seed: Int) -> (Blueprint, List<Text>) {
   var rng = random.new(u64(seed)), lines = "", broken = List<Text>()
   for number in 0..2 + rng.below(12) {
     place = "{rng.below(5) - 2} {rng.below(3) - 1} {rng.below(1 + seed % 2)}"
@@ -145,15 +146,15 @@ test "with no spot line, no swap is stronger, and none from a taken place to a f
   set_time_limit(120s)
   var stayed_taken = 0, tied_while_free = 0
   for seed in 0..200 {
-    (design, broken) = random_wreck(seed)
-    (ship, push) = (design.without(broken), Integer.from_int(1 + seed % 5))
-    offered = Set.of(design.thrusters.map(thruster => thruster.place))
+    (blueprint, broken) = random_wreck(seed)
+    (ship, push) = (working_ship(blueprint, broken), Integer.from_int(1 + seed % 5))
+    offered = Set.of(blueprint.thrusters.map(thruster => thruster.place))
       .keys()
       .flat_map(
         place => Direction.all.map(direction => Choice { place, direction }.thruster("new", push))
       )
     is_taken = offered.map(new => ship.thrusters.any(working => working.place == new.place))
-    plan = Plan.of(design, Survey.of(ship), push).added.map(new => {
+    plan = Plan.of(blueprint, Survey.of(ship), push).added.map(new => {
       offered.find_where(choice => choice.place == new.place and choice.push == new.push)
         else panic("it isn't one of her choices")
     })

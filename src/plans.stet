@@ -1,6 +1,7 @@
 // Which thrusters to add. The planner proposes them, and they're only given out once they're
 // checked.
 import big { Integer }
+import ./blueprints { Blueprint }
 import ./choices { Choice, has_too_many_places, is_offered, new_names, offered_by }
 import ./maneuvers { Maneuver }
 import ./names { are_different, has_name, names_of }
@@ -14,15 +15,14 @@ pub type Plan {
   pub readonly loaded: Ship,    // with every one of her choices added
 }
 
-// True if this is a plan for `ship`, which is her `design` without its broken thrusters.
-pub spec fn Plan.is_right(self, design: Ship, ship: Ship, push: Int) -> Bool {
+pub spec fn Plan.is_right(self, blueprint: Blueprint, ship: Ship, push: Int) -> Bool {
   opaque
   @survey.ship.parts == ship.parts
     and @survey.ship.thrusters == ship.thrusters + @added
-    and can_join(@added, design)
-    and are_her_choices(@added, design, push)
+    and can_join(@added, blueprint)
+    and are_her_choices(@added, blueprint, push)
     and are_needed(@survey.ship, ship.thrusters.size)
-    and has_every_choice(@loaded, design, ship, push)
+    and has_every_choice(@loaded, blueprint, ship, push)
     and can_do_as_much(@survey.ship, @loaded)
 }
 
@@ -31,15 +31,15 @@ spec fn can_do_as_much(fitted: Ship, loaded: Ship) -> Bool {
 }
 
 // True if her file could take these thrusters without repeating a name.
-spec fn can_join(added: [Thruster], design: Ship) -> Bool {
+spec fn can_join(added: [Thruster], blueprint: Blueprint) -> Bool {
   are_different(names_of(added))
-    and every thruster in added { not has_name(design.thrusters, thruster.name) }
+    and every thruster in added { not has_name(blueprint.thrusters, thruster.name) }
 }
 
-spec fn are_her_choices(added: [Thruster], design: Ship, push: Int) -> Bool {
+spec fn are_her_choices(added: [Thruster], blueprint: Blueprint, push: Int) -> Bool {
   every thruster in added {
     any choice: Choice {
-      is_offered(choice, design) and choice.describes(thruster, push)
+      is_offered(choice, blueprint) and choice.describes(thruster, push)
     }
   }
 }
@@ -49,21 +49,21 @@ spec fn are_needed(fitted: Ship, first: Int) -> Bool {
   every thruster in first..fitted.thrusters.size { costs_a_maneuver(fitted, thruster) }
 }
 
-spec fn has_every_choice(loaded: Ship, design: Ship, ship: Ship, push: Int) -> Bool {
+spec fn has_every_choice(loaded: Ship, blueprint: Blueprint, ship: Ship, push: Int) -> Bool {
   loaded.parts == ship.parts
     and loaded.thrusters.starts_with(ship.thrusters)
     and every choice: Choice {
-      if is_offered(choice, design) {
+      if is_offered(choice, blueprint) {
         any thruster in loaded.thrusters[ship.thrusters.size..] { choice.describes(thruster, push) }
       }
     }
 }
 
-fn thrusters_for(chosen: [Choice], design: Ship, push: Integer) -> List<Thruster> {
-  claim result.size == chosen.size and can_join(result, design)
+fn thrusters_for(chosen: [Choice], blueprint: Blueprint, push: Integer) -> List<Thruster> {
+  claim result.size == chosen.size and can_join(result, blueprint)
   claim every at, choice in chosen { choice.describes(result[at], push.value()) }
 
-  names = new_names(design, chosen.size)
+  names = new_names(blueprint, chosen.size)
   List.filled_by(chosen.size, at => chosen[at].thruster(names[at], push))
 }
 
@@ -86,19 +86,18 @@ fn check_needed(survey: Survey, first: Size) {
   }
 }
 
-// `before` is the survey of her `design` without its broken thrusters.
-pub fn Plan.of(design: Ship, before: Survey, push: Integer) -> Plan {
-  claim fails == has_too_many_places(design.spots, design.thrusters)
-  claim if succeeds { result.is_right(design, before.ship, push.value()) }
+pub fn Plan.of(blueprint: Blueprint, before: Survey, push: Integer) -> Plan {
+  claim fails == has_too_many_places(blueprint.spots, blueprint.thrusters)
+  claim if succeeds { result.is_right(blueprint, before.ship, push.value()) }
 
   ship = before.ship
-  offered = offered_by(design)
-  loaded = ship.plus(thrusters_for(offered, design, push))
+  offered = offered_by(blueprint)
+  loaded = ship.plus(thrusters_for(offered, blueprint, push))
   goals = before.missing().filter(maneuver => is_possible(loaded, maneuver))
-  is_free = offered.map(choice => choice.is_free(ship))
+  is_free = offered.map(choice => choice.is_free(blueprint, ship))
   proposal = planner.propose(ship, loaded.effects[ship.effects.size..], is_free, goals)
 
-  added = thrusters_for(proposal.map(at => offered[at]), design, push)
+  added = thrusters_for(proposal.map(at => offered[at]), blueprint, push)
   survey = Survey.of(ship.plus(added))
   check_complete(survey, loaded)
   check_needed(survey, ship.thrusters.size)

@@ -1,9 +1,10 @@
+import ./breakdowns { working_ship }
 import ./fleet { hull_with }
 
 // Each added thruster as its name, its place and its push.
 fn added_to(lines: Str, broken: [Text] = []) -> List<Text> {
-  design = hull_with(lines)
-  plan = Plan.of(design, Survey.of(design.without(broken)), Integer.from_int(2))
+  blueprint = hull_with(lines)
+  plan = Plan.of(blueprint, Survey.of(working_ship(blueprint, broken)), Integer.from_int(2))
   plan.added.map(new => {
     (at, push) = (new.place, new.push)
     "{new.name} {at.x} {at.y} {at.z}, {push.x} {push.y} {push.z}"

@@ -1,6 +1,7 @@
 // These tests read the printed report as the user would, and try what it says.
 import big { Integer }
-import ./fleet { amount, ship_with }
+import ./breakdowns { working_ship }
+import ./fleet { amount, ship_from, ship_with }
 import ./fractions { Fraction }
 import ./model { Design, bristling_design, titles }
 import ./printout { Burn, Firing, Printout, Strength }
@@ -41,7 +42,7 @@ test "the printed throttles are in range, and fly each maneuver with no side eff
   var flown = 0
   for seed in 0..60 {
     design = bristling_design(u64(seed))
-    report = report_on(ship_file.parse(design.file()))
+    report = report_on(ship_from(design.file()))
     for at, title in titles {
       expect report.missing().has(title) == (report.firing(title) is none)
       firing = report.firing(title) else continue
@@ -69,7 +70,7 @@ test "each printed strength is the force or torque that the printed throttles ma
   var slides = 0, spins = 0
   for seed in 0..60 {
     design = bristling_design(u64(seed))
-    report = report_on(ship_file.parse(design.file()))
+    report = report_on(ship_from(design.file()))
     for at, title in titles {
       if report.missing().has(title) { continue }
       firing = listed(report, title)
@@ -104,7 +105,7 @@ test "with targets, the same mixes give N or else all that they can, and the tab
   var reached = 0, fell_short = 0
   for seed in 0..60 {
     design = bristling_design(u64(seed))
-    ship = ship_file.parse(design.file())
+    ship = ship_from(design.file())
     (force, torque) = (1 + seed % 13, 1 + seed * 2)
     plain = report_on(ship)
     report = report_on(ship, Targets { force: amount(force), torque: amount(torque) })
@@ -138,7 +139,7 @@ test "with targets, the same mixes give N or else all that they can, and the tab
 test "each printed power is the exact throttle as a percentage" {
   var rounded = 0
   for seed in 0..60 {
-    report = report_on(ship_file.parse(bristling_design(u64(seed)).file()))
+    report = report_on(ship_from(bristling_design(u64(seed)).file()))
     for burn in report.firings().flat_map(firing => firing.burns) {
       (top, bottom) = read_throttle(burn.throttle)
       expect burn.power.strip_suffix("%") is some(percent)
@@ -154,11 +155,11 @@ test "breaking a thruster costs exactly the maneuvers that were printed beside i
   set_time_limit(120s)
   var losses = 0
   for seed in 0..20 {
-    ship = ship_file.parse(bristling_design(u64(seed)).file())
-    before = report_on(ship)
+    blueprint = ship_file.parse(bristling_design(u64(seed)).file())
+    before = report_on(working_ship(blueprint, []))
     warnings = before.lines(:vital)
-    for thruster in ship.thrusters {
-      after = report_on(ship.without([thruster.name]))
+    for thruster in blueprint.thrusters {
+      after = report_on(working_ship(blueprint, [thruster.name]))
       lost = after.missing().filter(title => not before.missing().has(title))
       for title in titles {
         is_lost = lost.has(title)
@@ -173,7 +174,7 @@ test "breaking a thruster costs exactly the maneuvers that were printed beside i
 }
 
 test "a ship with no thrusters has nothing to fire or to lose" {
-  report = report_on(ship_file.parse("part rock mass 1 at 0 0 0"))
+  report = report_on(ship_from("part rock mass 1 at 0 0 0"))
   expect report.section(:verdict) == "Can it steer? No. It can do 0 of the 12 maneuvers."
   expect report.lines(:firing) == ["  none"]
   expect report.missing() == titles

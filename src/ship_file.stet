@@ -3,6 +3,7 @@ import big { Integer }
 import system
 import unicode
 import ./balance { Part, total_mass }
+import ./blueprints { Blueprint }
 import ./file_format {
   are_valid, directions_in, has_break_in_comment, is_aboard, is_valid, number_in, part_from,
   part_on, parts_in, spot_from, spot_on, spots_in, thruster_from, thruster_on, thrusters_in,
@@ -10,7 +11,7 @@ import ./file_format {
 }
 import ./invisible
 import ./names { are_different, names_of }
-import ./ships { Ship, Thruster }
+import ./ships { Thruster }
 import ./spots { Direction, Spot }
 import ./vectors { Vector }
 
@@ -181,10 +182,10 @@ pub fn lines_in(input: [u8]) -> List<[u8]> {
   without_byte_order_mark.split('\n').list()
 }
 
-pub fn parse(input: [u8]) -> Ship {
+pub fn parse(input: [u8]) -> Blueprint {
   spec lines = lines_in(input)
 
-  // Every line is blank, a part, a thruster or a spot, and the ship has just those, in order.
+  // Every line is blank, a part, a thruster or a spot, and the result has just those, in order.
   claim succeeds == (are_valid(lines) and total_mass(parts_in(lines)) > 0)
   claim if succeeds {
     result.parts == parts_in(lines)
@@ -220,5 +221,5 @@ pub fn parse(input: [u8]) -> Ship {
     }
   }
 
-  Ship.of(draft.parts, draft.thrusters, draft.spots) else fail Problem.weightless
+  Blueprint.of(draft.parts, draft.thrusters, draft.spots) else fail Problem.weightless
 }

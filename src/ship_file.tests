@@ -1,23 +1,23 @@
-import ./fleet { hull }
+import ./fleet { hull, ship_from }
 
 test "parts and thrusters are read in any order, around comments and blank lines" {
-  ship = parse("\u{feff}# Mine\r\nthruster Fusée at -1 +2 3\tpush 4 5 -6 # big\r\n\r\n{hull}")
-  expect ship.parts == [Part { mass: Integer.from_int(1), position: Vector.of(0, 0, 0) }]
-  expect ship.thrusters
+  blueprint = parse("\u{feff}# Mine\r\nthruster Fusée at -1 +2 3\tpush 4 5 -6 # big\r\n\r\n{hull}")
+  expect blueprint.parts == [Part { mass: Integer.from_int(1), position: Vector.of(0, 0, 0) }]
+  expect blueprint.thrusters
     == [Thruster { name: "Fusée", place: Vector.of(-1, 2, 3), push: Vector.of(4, 5, -6) }]
 }
 
 test "any whole numbers are read back exactly" (mass: u32, x: Int, y: Int, z: Int) {
-  ship =
+  blueprint =
     parse("{hull}part p mass {mass} at {x} {y} {z}\nthruster t at {y} {z} {x} push {z} {x} {y}")
-  expect ship.parts[1] == Part { mass: Integer.from_int(mass), position: Vector.of(x, y, z) }
-  expect ship.thrusters[0].place == Vector.of(y, z, x)
-  expect ship.thrusters[0].push == Vector.of(z, x, y)
+  expect blueprint.parts[1] == Part { mass: Integer.from_int(mass), position: Vector.of(x, y, z) }
+  expect blueprint.thrusters[0].place == Vector.of(y, z, x)
+  expect blueprint.thrusters[0].push == Vector.of(z, x, y)
 }
 
 test "a number can be as long as she likes" {
   digits = "9".repeat(6000)
-  expect "{parse("part star mass {digits} at 0 0 0").balance.mass}" == digits
+  expect "{ship_from("part star mass {digits} at 0 0 0").balance.mass}" == digits
 }
 
 fn mistake_in(line: [u8]) -> Mistake? {
@@ -66,7 +66,7 @@ test "a weightless part and a thruster with no push are allowed" {
 
 test "every part line counts, even an exact repeat" {
   dish = "part dish mass 1 at 0 1 0\n"
-  balance = parse("{hull}{dish}{dish}").balance
+  balance = ship_from("{hull}{dish}{dish}").balance
   expect "{balance.mass} at {balance.along(:y)}" == "3 at 2/3"
 }
 
@@ -92,8 +92,8 @@ test "nothing but a sign and digits is taken for a number" {
 }
 
 test "a number's leading zeros, and the sign of zero, make no difference" {
-  ship = parse("{hull}part p mass -0 at 010 -007 +0")
-  expect ship.parts[1] == Part { mass: Integer.from_int(0), position: Vector.of(10, -7, 0) }
+  blueprint = parse("{hull}part p mass -0 at 010 -007 +0")
+  expect blueprint.parts[1] == Part { mass: Integer.from_int(0), position: Vector.of(10, -7, 0) }
 }
 
 test "a name is repeated however its accent was typed, but not if it has none" {

@@ -1,9 +1,6 @@
-// A ship, and what each of its thrusters does to it.
+// The ship that flies, and what each of its thrusters does to it.
 import big { Integer }
 import ./balance { Balance, Part, total_mass }
-import ./invisible
-import ./names { has_name, is_called, is_same_name }
-import ./spots { Spot }
 import ./vectors { Axis, Vector }
 
 // `push` is the force on the ship at full power, so the flame points the other way.
@@ -75,7 +72,6 @@ fn effect_of(balance: Balance, thruster: Thruster) -> Effect {
 pub type Ship {
   pub readonly parts: List<Part>,
   pub readonly thrusters: List<Thruster>,
-  pub readonly spots: List<Spot>,
   pub readonly balance: Balance,
   pub readonly effects: List<Effect>,  // one for each thruster
 }
@@ -88,78 +84,18 @@ pub type Ship {
   }
 
 // Returns none if the parts weigh nothing.
-pub fn Ship.of(
-  take parts: List<Part>,
-  take thrusters: List<Thruster>,
-  take spots: List<Spot> = [],
-) -> Ship? {
+pub fn Ship.of(take parts: List<Part>, take thrusters: List<Thruster>) -> Ship? {
   claim (result is not none) == (total_mass(old parts) > 0)
-  claim if result is some(ship) {
-    ship.parts == old parts and ship.thrusters == old thrusters and ship.spots == old spots
-  }
+  claim if result is some(ship) { ship.parts == old parts and ship.thrusters == old thrusters }
 
   balance = try Balance.of(parts)
   effects = thrusters.map(thruster => effect_of(balance, thruster))
-  Ship { parts, thrusters, spots, balance, effects }
-}
-
-pub type NoSuchThruster { pub name: Text }
-
-pub fn NoSuchThruster.message(self) -> Text {
-  "there's no thruster called {@name}{invisible.remark("name", invisible.first_in(@name))}"
-}
-
-pub spec fn Thruster.works(self, broken: [Text]) -> Bool {
-  every name in broken { not is_same_name(@name, name) }
-}
-
-// Returns the thrusters that these names stand for, once each and in the ship's own order.
-pub fn Ship.thrusters_called(self, names: [Text]) -> List<Thruster> {
-  claim result == @thrusters.filter(thruster => not thruster.works(names))
-
-  @thrusters.filter(thruster => names.any(name => is_called(thruster, name)))
-}
-
-// Returns the same ship with only its working thrusters.
-pub fn Ship.without(self, broken: [Text]) -> Ship {
-  claim succeeds == every name in broken { has_name(@thrusters, name) }
-  claim if fails unknown {
-    broken.has(unknown.name) and not has_name(@thrusters, unknown.name)
-  }
-
-  claim if succeeds { result.parts == @parts }
-  claim if succeeds {
-    result.thrusters == @thrusters.filter(thruster => thruster.works(broken))
-  }
-
-  // She never loses a thruster that she didn't name, and never flies on one that she did.
-  claim if succeeds {
-    every thruster in @thrusters {
-      result.thrusters.has(thruster) or any name in broken { is_same_name(thruster.name, name) }
-    }
-  }
-
-  claim if succeeds {
-    every name in broken { not has_name(result.thrusters, name) }
-  }
-
-  for name in broken {
-    if not @thrusters.any(thruster => is_called(thruster, name)) { fail NoSuchThruster { name } }
-  }
-
-  var working = List<Thruster>()
-  for at, thruster in @thrusters {
-    invariant working == @thrusters[..at].filter(each => each.works(broken))
-
-    if not broken.any(name => is_called(thruster, name)) { working.push(thruster) }
-  }
-
-  Ship.of(@parts, working, @spots) else panic("the parts still have their mass")
+  Ship { parts, thrusters, balance, effects }
 }
 
 // Returns the same ship with more thrusters.
 pub fn Ship.plus(self, added: [Thruster]) -> Ship {
   claim result.parts == @parts and result.thrusters == @thrusters + added
 
-  Ship.of(@parts, @thrusters + added, @spots) else panic("the parts still have their mass")
+  Ship.of(@parts, @thrusters + added) else panic("the parts still have their mass")
 }

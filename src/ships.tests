@@ -1,5 +1,3 @@
-import ./fleet { ship_with }
-
 // Returns the force and the turning of one thruster, on a ship of mass 2 that balances at 1 0 0.
 fn effect(place: Vector, push: Vector) -> Text {
   one = Integer.from_int(1)
@@ -23,18 +21,4 @@ test "turning follows the right-hand rule" {
   expect effect(Vector.of(1, 1, 0), Vector.of(0, 0, 1)) == "0 0 1 2 0 0"
   expect effect(Vector.of(1, 0, 1), Vector.of(1, 0, 0)) == "1 0 0 0 2 0"
   expect effect(Vector.of(2, 0, 0), Vector.of(0, 1, 0)) == "0 1 0 0 0 2"
-}
-
-test "broken thrusters are left out, however they're capitalized" {
-  ship = ship_with(["at 0 0 0 push 1 0 0", "at 0 0 0 push 2 0 0", "at 0 0 0 push 3 0 0"])
-  working = ship.without(["T0", "t2", "t0"])
-  expect working.thrusters == [ship.thrusters[1]] and working.effects == [ship.effects[1]]
-  expect ship.without([]).thrusters == ship.thrusters
-  expect ship.without(["t1", "t3"]) fails NoSuchThruster { name: "t3" }
-}
-
-test "breaking a thruster spares those whose names only begin alike" {
-  ship = ship_with(List.filled(12, "at 0 0 0 push 1 0 0"))
-  expect ship.without(["t1"]).thrusters == ship.thrusters[..1] + ship.thrusters[2..]
-  expect ship.without(["t"]) fails NoSuchThruster { name: "t" }
 }

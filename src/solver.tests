@@ -1,7 +1,6 @@
 import random
-import ./fleet { lopsided, ship_with }
+import ./fleet { lopsided, ship_from, ship_with }
 import ./model { random_design }
-import ./ship_file
 
 fn throttles(ship: Ship, maneuver: Maneuver) -> Text? {
   mix = try solve(ship, maneuver)
@@ -55,7 +54,7 @@ test "matches the model on which thrusters are vital" {
   var vital = 0, spare = 0
   for seed in 0..300 {
     design = random_design(u64(seed))
-    for finding in Survey.of(ship_file.parse(design.file())).findings {
+    for finding in Survey.of(ship_from(design.file())).findings {
       maneuver = finding.maneuver
       pure =
         design.corners(Int(maneuver.motion)).filter(corner => corner.output * maneuver.sign > 0)
@@ -74,7 +73,7 @@ test "matches the model on whether it's possible, how strong it is and its total
   var possible = 0, trimmed = 0
   for seed in 0..300 {
     design = random_design(u64(seed))
-    ship = ship_file.parse(design.file())
+    ship = ship_from(design.file())
     for maneuver in Maneuver.all {
       pure =
         design.corners(Int(maneuver.motion)).filter(corner => corner.output * maneuver.sign > 0)

@@ -1,5 +1,4 @@
-import ./fleet { amount, ship_with, tug_with_brake }
-import ./ship_file
+import ./fleet { amount, ship_from, ship_with, tug_with_brake }
 import ./solver { solve }
 
 // Returns the exact Strength, and then each throttle.
@@ -13,7 +12,7 @@ fn force(number: Int) -> Targets { Targets { force: amount(number) } }
 
 fn torque(number: Int) -> Targets { Targets { torque: amount(number) } }
 
-fn braked_tug() -> Ship { ship_file.parse(tug_with_brake) }
+fn braked_tug() -> Ship { ship_from(tug_with_brake) }
 
 test "every throttle is turned down by one factor" {
   expect flown(braked_tug(), :forward, force(8)) == "8 at 5/6 1/2 0"
