@@ -7,7 +7,7 @@ import ./ships { Ship, Thruster }
 import ./spots { Direction, Spot }
 import ./vectors { Vector }
 
-pub const max_places = 50  // This limit comes from the owner.
+const max_places = 50  // This limit comes from the owner.
 
 pub data Choice { place: Vector, direction: Direction }
 
@@ -33,42 +33,61 @@ pub spec fn is_offered(choice: Choice, blueprint: Blueprint) -> Bool {
   }
 }
 
-// True if her file offers more different places than the limit.
-pub spec fn has_too_many_places(spots: [Spot], thrusters: [Thruster]) -> Bool {
+// True if her file offers more different places than the limit. This doesn't use `max_places`, so
+// that a slip in that can't get into both the code and its claims.
+pub spec fn has_too_many_places(blueprint: Blueprint) -> Bool {
   opaque
-  if spots.is_empty() {
-    Set.of(thrusters.map(thruster => thruster.place)).size > 50
+  places = if blueprint.spots.is_empty() {
+    blueprint.thrusters.map(thruster => thruster.place)
   } else {
-    Set.of(spots.map(spot => spot.place)).size > 50
+    blueprint.spots.map(spot => spot.place)
   }
+
+  Set.of(places).size > 50
 }
 
-fn spots_on(blueprint: Blueprint) -> List<Spot> {
-  claim every choice: Choice { is_allowed(choice, result) == is_offered(choice, blueprint) }
-  claim (Set.of(result.map(spot => spot.place)).size > 50)
-    == has_too_many_places(blueprint.spots, blueprint.thrusters)
+// Where new thrusters may go, and which of those places a plan should avoid if it can.
+pub type Room { pub readonly spots: List<Spot>, taken: Set<Vector> }
 
-  if not blueprint.spots.is_empty() { return blueprint.spots }
-  blueprint.thrusters.map(thruster => Spot { place: thruster.place, directions: Direction.all })
+// A spot line is her word that there's room. If she has none, the places of her thrusters stand in
+// for spots, and those that have a working thruster are taken.
+pub fn Room.of(blueprint: Blueprint, ship: Ship) -> Room {
+  claim fails == has_too_many_places(blueprint)
+  claim if succeeds {
+    every choice: Choice {
+      is_allowed(choice, result.spots) == is_offered(choice, blueprint)
+    }
+  }
+
+  room = if blueprint.spots.is_empty() {
+    Room {
+      spots: blueprint.thrusters.map(thruster => Spot {
+        place: thruster.place,
+        directions: Direction.all,
+      }),
+      taken: Set.of(ship.thrusters.map(thruster => thruster.place)),
+    }
+  } else {
+    Room { spots: blueprint.spots, taken: Set() }
+  }
+
+  places = Set.of(room.spots.map(spot => spot.place))
+  if places.size > max_places { fail TooManyPlaces { count: places.size } }
+  room
 }
+
+pub fn Room.is_free(self, place: Vector) -> Bool { not @taken.has(place) }
 
 // Returns each of her choices once, in the order in which the file first offers them.
-pub fn offered_by(blueprint: Blueprint) -> List<Choice> {
-  claim fails == has_too_many_places(blueprint.spots, blueprint.thrusters)
-  claim if succeeds {
-    every choice: Choice { result.has(choice) == is_offered(choice, blueprint) }
-  }
-
-  spots = spots_on(blueprint)
-  places = Set.of(spots.map(spot => spot.place))
-  if places.size > max_places { fail TooManyPlaces { count: places.size } }
+pub fn Room.choices(self) -> List<Choice> {
+  claim every choice: Choice { result.has(choice) == is_allowed(choice, @spots) }
 
   var choices = List<Choice>()
-  for at, spot in spots {
+  for at, spot in @spots {
     for done, direction in spot.directions {
       invariant every choice: Choice {
         choices.has(choice)
-          == (is_allowed(choice, spots[..at])
+          == (is_allowed(choice, @spots[..at])
             or (choice.place == spot.place and spot.directions[..done].has(choice.direction)))
       }
 
@@ -77,11 +96,6 @@ pub fn offered_by(blueprint: Blueprint) -> List<Choice> {
   }
 
   choices
-}
-
-// True if there's room for this choice. A spot line is her word that there is.
-pub fn Choice.is_free(self, blueprint: Blueprint, ship: Ship) -> Bool {
-  not blueprint.spots.is_empty() or ship.thrusters.all(thruster => thruster.place != @place)
 }
 
 // True if the thruster is at this choice's place, and pushes its way with this force.

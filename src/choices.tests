@@ -2,9 +2,14 @@ import ./breakdowns { working_ship }
 import ./fleet { hull_with, thruster_lines }
 import ./ship_file
 
+fn room_in(lines: Str, broken: [Text] = []) -> Room {
+  blueprint = hull_with(lines)
+  Room.of(blueprint, working_ship(blueprint, broken))
+}
+
 // Each choice as its x and its direction.
 fn offers(lines: Str) -> Text {
-  offered_by(hull_with(lines)).map(choice => "{choice.place.x} {choice.direction.name}").join(", ")
+  room_in(lines).choices().map(choice => "{choice.place.x} {choice.direction.name}").join(", ")
 }
 
 test "choices go by the line that first offers them, and then by direction" {
@@ -21,14 +26,13 @@ test "her thrusters' places are spots only if the file has no spot line" {
 
 test "there can be 50 different places, however often they're offered" {
   spots = List.filled_by(200, at => "spot at {at % 50} 0 0\n").join("")
-  expect offered_by(hull_with(spots)).size == 300
+  expect room_in(spots).choices().size == 300
   expect offers("{spots}spot at 0 0 1 push up") fails TooManyPlaces { count: 51 }
 
   thrusters = List.filled_by(200, at => "at {at % 50} 0 0 push 1 0 0")
-  expect offered_by(hull_with(thruster_lines(thrusters))).size == 300
-  expect offered_by(
-    hull_with(thruster_lines(thrusters + ["at 0 0 1 push 1 0 0"]))
-  ) fails TooManyPlaces { count: 51 }
+  expect room_in(thruster_lines(thrusters)).choices().size == 300
+  one_more = thruster_lines(thrusters + ["at 0 0 1 push 1 0 0"])
+  expect room_in(one_more) fails TooManyPlaces { count: 51 }
 }
 
 test "a choice's thruster pushes the way that it's named" {
@@ -51,13 +55,9 @@ test "new names skip her thrusters' names in any capitals, but not her parts' na
 
 // The x of each place that has room, with these thrusters broken.
 fn free_places(lines: Str, broken: [Text]) -> List<Text> {
-  blueprint = hull_with(lines)
-  ship = working_ship(blueprint, broken)
-  Set.of(
-    offered_by(blueprint)
-      .filter(choice => choice.is_free(blueprint, ship))
-      .map(choice => "{choice.place.x}")
-  ).keys()
+  room = room_in(lines, broken)
+  free = room.choices().filter(choice => room.is_free(choice.place))
+  Set.of(free.map(choice => "{choice.place.x}")).keys()
 }
 
 test "any working thruster takes its place, unless her file has spot lines" {

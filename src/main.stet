@@ -114,8 +114,7 @@ fn main() -> u8 {
     every io.Reader.read_all(_, _) returned input {
       if ship_file.parse(input) returns blueprint {
         (report.write called)
-          == ((options.suggest is none
-              or not has_too_many_places(blueprint.spots, blueprint.thrusters))
+          == ((options.suggest is none or not has_too_many_places(blueprint))
             and every name in options.broken { has_name(blueprint.thrusters, name) })
       } else {
         report.write never called

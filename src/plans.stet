@@ -2,7 +2,7 @@
 // checked.
 import big { Integer }
 import ./blueprints { Blueprint }
-import ./choices { Choice, has_too_many_places, is_offered, new_names, offered_by }
+import ./choices { Choice, Room, has_too_many_places, is_offered, new_names }
 import ./maneuvers { Maneuver }
 import ./names { are_different, has_name, names_of }
 import ./planner
@@ -87,14 +87,15 @@ fn check_needed(survey: Survey, first: Size) {
 }
 
 pub fn Plan.of(blueprint: Blueprint, before: Survey, push: Integer) -> Plan {
-  claim fails == has_too_many_places(blueprint.spots, blueprint.thrusters)
+  claim fails == has_too_many_places(blueprint)
   claim if succeeds { result.is_right(blueprint, before.ship, push.value()) }
 
   ship = before.ship
-  offered = offered_by(blueprint)
+  room = Room.of(blueprint, ship)
+  offered = room.choices()
   loaded = ship.plus(thrusters_for(offered, blueprint, push))
   goals = before.missing().filter(maneuver => is_possible(loaded, maneuver))
-  is_free = offered.map(choice => choice.is_free(blueprint, ship))
+  is_free = offered.map(choice => room.is_free(choice.place))
   proposal = planner.propose(ship, loaded.effects[ship.effects.size..], is_free, goals)
 
   added = thrusters_for(proposal.map(at => offered[at]), blueprint, push)
