@@ -1,4 +1,5 @@
-// Searches for the choices to add to a ship. A plan here is a list of positions among the choices.
+// Searches for the thrusters to add to a ship. A plan here is a list of positions among the
+// candidates.
 //
 // There are millions of plans, so few of them can be solved. But the weights that come from solving
 // one plan put a ceiling on every other, and the search keeps them to rule out plans at a glance.
@@ -12,10 +13,13 @@ import ./simplex
 // A plan of up to this many thrusters has the fewest that can be. It comes from the owner.
 const max_fewest = 3
 
-// A plan can't reach the goals without one of the choices that help here.
+// What the search needs to know about one of her choices.
+pub data Candidate { effect: Effect, is_free: Bool }
+
+// A plan can't reach the goals without one of the candidates that help here.
 type Need { helps: List<Bool> }
 
-// No plan's weakest gain is above `base`, plus the extras of its choices, all divided by `divisor`.
+// No plan's weakest gain is above `base` plus its candidates' extras, all divided by `divisor`.
 type Ceiling { base: Integer, extras: List<Integer>, divisor: Integer }
 
 // A strength that a plan's weakest gain has to beat, or only to match if a tie is allowed.
@@ -23,19 +27,18 @@ type Bar { strength: Fraction, allows_tie: Bool = false }
 
 type Planner {
   ship: read Ship,
-  choices: [Effect],
-  is_free: [Bool],   // for each choice, whether there's room at its place
-  order: List<Int>,  // in which the choices are tried
+  candidates: [Candidate],
+  order: List<Int>,  // in which the candidates are tried
   goals: List<Maneuver>,
   needs: List<Need> = [],
   ceilings: List<Ceiling> = [],
 }
 
-fn Need.is_met_by(self, plan: [Int]) -> Bool { plan.any(choice => @helps[choice]) }
+fn Need.is_met_by(self, plan: [Int]) -> Bool { plan.any(candidate => @helps[candidate]) }
 
 fn Ceiling.total(self, plan: [Int]) -> Integer {
   var total = @base
-  for choice in plan { total = total.add(@extras[choice]) }
+  for candidate in plan { total = total.add(@extras[candidate]) }
   total
 }
 
@@ -49,7 +52,7 @@ fn Ceiling.rules_out(self, plan: [Int], bar: Bar) -> Bool {
 }
 
 fn Planner.effects_with(self, plan: [Int]) -> List<Effect> {
-  @ship.effects + plan.map(choice => @choices[choice])
+  @ship.effects + plan.map(candidate => @candidates[candidate].effect)
 }
 
 // Returns true if the plan reaches every goal. If it doesn't, that adds a need which it fails.
@@ -60,7 +63,8 @@ fn Planner.try_out(edit self, plan: [Int]) -> Bool {
     if proposal.shares.any(share => not share.is_zero()) { continue }
 
     // Nothing aboard scores above zero by these weights, and the goal needs something that does.
-    @needs.push(Need { helps: @choices.map(effect => proposal.weights.score(effect).sign() > 0) })
+    helps = @candidates.map(candidate => proposal.weights.score(candidate.effect).sign() > 0)
+    @needs.push(Need { helps })
     @goals.swap(0, at)  // The next plan is likely to miss the same goal.
     return false
   }
@@ -68,13 +72,13 @@ fn Planner.try_out(edit self, plan: [Int]) -> Bool {
   true
 }
 
-// Returns the plan with at most `room` of the candidates added, or none if no such plan reaches the
-// goals. `unmet` has the needs found so far that the plan fails.
+// Returns the plan with at most `room` of the allowed candidates added, or none if no such plan
+// reaches the goals. `unmet` has the needs found so far that the plan fails.
 fn Planner.completed(
   edit self,
   plan: [Int],
   room: Int,
-  candidates: [Int],
+  allowed: [Int],
   take unmet: List<Int>,
 ) -> List<Int>? {
   if unmet.is_empty() {
@@ -83,16 +87,16 @@ fn Planner.completed(
   }
 
   if room == 0 { return none }
-  var untried = copy candidates
-  for choice in candidates {
-    if not @needs[unmet[0]].helps[choice] { continue }
-    if room == 1 and unmet.any(need => not @needs[need].helps[choice]) { continue }
+  var untried = copy allowed
+  for candidate in allowed {
+    if not @needs[unmet[0]].helps[candidate] { continue }
+    if room == 1 and unmet.any(need => not @needs[need].helps[candidate]) { continue }
 
-    // Once a choice has had its turn, no later plan here needs to try it again.
-    untried.retain(other => other != choice)
+    // Once a candidate has had its turn, no later plan here needs to try it again.
+    untried.retain(other => other != candidate)
     known = @needs.size
-    left = unmet.filter(need => not @needs[need].helps[choice])
-    if @completed(plan + [choice], room - 1, untried, left) is some(found) { return found }
+    left = unmet.filter(need => not @needs[need].helps[candidate])
+    if @completed(plan + [candidate], room - 1, untried, left) is some(found) { return found }
     for need in known..@needs.size { unmet.push(need) }
   }
 
@@ -103,7 +107,7 @@ fn Planner.plan_within(edit self, size: Int) -> List<Int>? {
   @completed([], size, @order, List.filled_by(@needs.size, need => need))
 }
 
-// Leaves out choices until every one that's left is needed.
+// Leaves out candidates until every one that's left is needed.
 fn Planner.trim(edit self, edit plan: List<Int>) {
   for at in reverse 0..plan.size {
     if @try_out(plan[..at] + plan[at + 1..]) { _ = plan.remove(at) }
@@ -116,8 +120,8 @@ fn Planner.first_plan(edit self) -> List<Int> {
     if @plan_within(size) is some(plan) { return plan }
   }
 
-  // With room for every choice, the search never has to turn back.
-  @plan_within(@choices.size) else panic("all the choices together reach the goals")
+  // With room for every candidate, the search never has to turn back.
+  @plan_within(@candidates.size) else panic("all the candidates together reach the goals")
 }
 
 // Returns the goal's Strength with this plan, and keeps the ceiling that it reaches.
@@ -125,7 +129,7 @@ fn Planner.strength(edit self, plan: [Int], goal: Maneuver) -> Fraction {
   weights = simplex.strongest(@effects_with(plan), goal).weights
   var base = Integer.from_int(0)
   for effect in @ship.effects { base = base.add(at_least_zero(weights.score(effect))) }
-  extras = @choices.map(effect => at_least_zero(weights.score(effect)))
+  extras = @candidates.map(candidate => at_least_zero(weights.score(candidate.effect)))
   weight = weights.on(goal.motion).abs()
   divisor = if goal.motion.is_spin { weight.mul(@ship.balance.mass) } else { weight }
 
@@ -170,11 +174,11 @@ fn Planner.bar_of(edit self, plan: [Int], allows_tie: Bool) -> Bar {
 fn Planner.strengthen(edit self, edit plan: List<Int>) -> Bool {
   var bar = @bar_of(plan, allows_tie: false), has_changed = false
   for at in 0..plan.size {
-    for choice in copy @order {
-      if plan.has(choice) { continue }
-      swapped = plan[..at] + [choice] + plan[at + 1..]
+    for candidate in copy @order {
+      if plan.has(candidate) { continue }
+      swapped = plan[..at] + [candidate] + plan[at + 1..]
       bar.strength = @weakest_gain(swapped, bar) else continue
-      plan[at] = choice
+      plan[at] = candidate
       has_changed = true
     }
   }
@@ -184,14 +188,14 @@ fn Planner.strengthen(edit self, edit plan: List<Int>) -> Bool {
 
 // Makes one swap from a taken place to a free one that does as well. Returns false if there's none.
 fn Planner.move_to_free_place(edit self, edit plan: List<Int>) -> Bool {
-  if plan.all(choice => @is_free[choice]) { return false }
+  if plan.all(candidate => @candidates[candidate].is_free) { return false }
   bar = @bar_of(plan, allows_tie: true)
   for at in 0..plan.size {
-    if @is_free[plan[at]] { continue }
-    for choice in copy @order {
-      if plan.has(choice) or not @is_free[choice] { continue }
-      if @weakest_gain(plan[..at] + [choice] + plan[at + 1..], bar) is none { continue }
-      plan[at] = choice
+    if @candidates[plan[at]].is_free { continue }
+    for candidate in copy @order {
+      if plan.has(candidate) or not @candidates[candidate].is_free { continue }
+      if @weakest_gain(plan[..at] + [candidate] + plan[at + 1..], bar) is none { continue }
+      plan[at] = candidate
       return true
     }
   }
@@ -199,20 +203,21 @@ fn Planner.move_to_free_place(edit self, edit plan: List<Int>) -> Bool {
   false
 }
 
-// Proposes a plan that makes the goals possible, as all the choices together have to.
-pub fn propose(ship: Ship, choices: [Effect], is_free: [Bool], goals: List<Maneuver>) -> List<Int> {
+// Proposes a plan that makes the goals possible, as all the candidates together have to.
+pub fn propose(ship: Ship, candidates: [Candidate], goals: List<Maneuver>) -> List<Int> {
   if goals.is_empty() { return [] }
 
-  // In her own order, each choice could be a little better than the last, and have to be solved.
+  // In her own order, each candidate could be a little better than the last, and have to be solved.
   // The seed is fixed, so that the same file always gets the same plan.
-  var order = List.filled_by(choices.size, choice => choice), rng = random.new(0)
+  var order = List.filled_by(candidates.size, candidate => candidate), rng = random.new(0)
   rng.shuffle(edit order)
 
-  var planner = Planner { ship, choices, is_free, order, goals }
+  var planner = Planner { ship, candidates, order, goals }
   var plan = planner.first_plan()
 
-  // A swap can leave a choice spare, and dropping that can make another swap worthwhile. This ends,
-  // since each round makes the plan smaller, or else stronger, or else moves off a taken place.
+  // A swap can leave a candidate spare, and dropping that can make another swap worthwhile. This
+  // ends, since each round makes the plan smaller, or else stronger, or else moves off a taken
+  // place.
   loop {
     planner.trim(edit plan)
     if planner.strengthen(edit plan) { continue }

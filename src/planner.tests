@@ -46,8 +46,8 @@ fn Puzzle.goals(self) -> List<Maneuver> {
 }
 
 fn Puzzle.plan(self) -> List<Int> {
-  is_free = List.filled(@offered.size, true)
-  propose(@ship, @fitted(@everything()).effects[@ship.effects.size..], is_free, @goals())
+  effects = @fitted(@everything()).effects[@ship.effects.size..]
+  propose(@ship, effects.map(effect => Candidate { effect, is_free: true }), @goals())
 }
 
 fn Puzzle.reaches(self, plan: [Int], goals: [Maneuver]) -> Bool {

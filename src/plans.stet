@@ -5,7 +5,7 @@ import ./blueprints { Blueprint }
 import ./choices { Choice, Room, has_too_many_places, is_offered, new_names }
 import ./maneuvers { Maneuver }
 import ./names { are_different, has_name, names_of }
-import ./planner
+import ./planner { Candidate }
 import ./ships { Ship, Thruster }
 import ./solver { Survey, can_do, costs_a_maneuver, is_possible }
 
@@ -95,9 +95,12 @@ pub fn Plan.of(blueprint: Blueprint, before: Survey, push: Integer) -> Plan {
   offered = room.choices()
   loaded = ship.plus(thrusters_for(offered, blueprint, push))
   goals = before.missing().filter(maneuver => is_possible(loaded, maneuver))
-  is_free = offered.map(choice => room.is_free(choice.place))
-  proposal = planner.propose(ship, loaded.effects[ship.effects.size..], is_free, goals)
+  effects = loaded.effects[ship.effects.size..]
+  candidates = List.filled_by(offered.size, at => {
+    Candidate { effect: effects[at], is_free: room.is_free(offered[at].place) }
+  })
 
+  proposal = planner.propose(ship, candidates, goals)
   added = thrusters_for(proposal.map(at => offered[at]), blueprint, push)
   survey = Survey.of(ship.plus(added))
   check_complete(survey, loaded)
