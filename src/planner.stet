@@ -22,8 +22,14 @@ type Need { helps: List<Bool> }
 // No plan's weakest gain is above `base` plus its candidates' extras, all divided by `divisor`.
 type Ceiling { base: Integer, extras: List<Integer>, divisor: Integer }
 
-// A strength that a plan's weakest gain has to beat, or only to match if a tie is allowed.
-type Bar { strength: Fraction, allows_tie: Bool = false }
+// What a plan's weakest gain has to be.
+type Bar = above(Fraction) | at_least(Fraction)
+
+// Puts a candidate in place of the one that's at this position in a plan.
+type Swap { at: Int, candidate: Int }
+
+// A plan that reaches the goals, while it's being improved.
+type Draft { plan: List<Int>, weakest_gain: Fraction }
 
 type Planner {
   ship: read Ship,
@@ -43,8 +49,15 @@ fn Ceiling.total(self, plan: [Int]) -> Integer {
 }
 
 fn Bar.is_cleared_by(self, top: Integer, bottom: Integer) -> Bool {
-  order = top.mul(@strength.denominator).compare(@strength.numerator.mul(bottom))
-  order > 0 or (order == 0 and @allows_tie)
+  match self {
+    :above(strength) => compare_with(strength, top, bottom) > 0
+    :at_least(strength) => compare_with(strength, top, bottom) >= 0
+  }
+}
+
+// Compares `top / bottom` with a strength, without the cost of putting it in its lowest terms.
+fn compare_with(strength: Fraction, top: Integer, bottom: Integer) -> Int {
+  top.mul(strength.denominator).compare(strength.numerator.mul(bottom))
 }
 
 fn Ceiling.rules_out(self, plan: [Int], bar: Bar) -> Bool {
@@ -124,8 +137,9 @@ fn Planner.first_plan(edit self) -> List<Int> {
   @plan_within(@candidates.size) else panic("all the candidates together reach the goals")
 }
 
-// Returns the goal's Strength with this plan, and keeps the ceiling that it reaches.
-fn Planner.strength(edit self, plan: [Int], goal: Maneuver) -> Fraction {
+// Returns the goal's Strength with this plan, which is zero if it misses the goal. Keeps the
+// ceiling that it reaches.
+fn Planner.solve_goal(edit self, plan: [Int], goal: Maneuver) -> Fraction {
   weights = simplex.strongest(@effects_with(plan), goal).weights
   var base = Integer.from_int(0)
   for effect in @ship.effects { base = base.add(at_least_zero(weights.score(effect))) }
@@ -143,64 +157,76 @@ fn at_least_zero(take score: Integer) -> Integer {
   if score.negative { Integer.from_int(0) } else { score }
 }
 
-// Returns the plan's weakest gain, or none if that doesn't clear the bar.
-fn Planner.weakest_gain(edit self, plan: [Int], bar: Bar) -> Fraction? {
-  if @needs.any(need => not need.is_met_by(plan)) { return none }
-  if @ceilings.find_last_where(ceiling => ceiling.rules_out(plan, bar)) is not none { return none }
-
+// Solves the goals until one falls short of the bar, and returns the least Strength that it found.
+fn Planner.solve_goals(edit self, plan: [Int], bar: Bar) -> Fraction {
   var weakest: Fraction? = none
   for at, goal in copy @goals {
-    strength = @strength(plan, goal)
+    strength = @solve_goal(plan, goal)
     if not bar.is_cleared_by(strength.numerator, strength.denominator) {
-      @goals.swap(0, at)
-      return none
+      @goals.swap(0, at)  // The next plan is likely to fall short on the same goal.
+      return strength
     }
 
     if weakest is some(least) and strength.is_above(least) { continue }
     weakest = strength
   }
 
-  weakest
+  weakest else panic("there's a goal")
 }
 
-// Returns the bar that's set by a plan which reaches the goals.
-fn Planner.bar_of(edit self, plan: [Int], allows_tie: Bool) -> Bar {
-  nothing = Bar { strength: Fraction(Integer.from_int(0), Integer.from_int(1)) }
-  strength = @weakest_gain(plan, nothing) else panic("the plan reaches the goals")
-  Bar { strength, allows_tie }
+fn Planner.start_draft(edit self, take plan: List<Int>) -> Draft {
+  zero = Fraction(Integer.from_int(0), Integer.from_int(1))
+  weakest_gain = @solve_goals(plan, :at_least(zero))
+  Draft { plan, weakest_gain }
+}
+
+// True if solving other plans has already shown that this one can't clear the bar. The newest
+// ceilings are tried first, since they come from the plans that are most like it.
+fn Planner.is_ruled_out(self, plan: [Int], bar: Bar) -> Bool {
+  @needs.any(need => not need.is_met_by(plan))
+    or @ceilings.find_last_where(ceiling => ceiling.rules_out(plan, bar)) is not none
+}
+
+// Returns every swap, in the order in which they're tried.
+fn Planner.swaps(self, draft: Draft) -> List<Swap> {
+  List
+    .filled_by(draft.plan.size, at => at)
+    .flat_map(at => @order.map(candidate => Swap { at, candidate }))
+}
+
+// Makes the swap and returns true, if the plan then clears the bar.
+fn Planner.try_swap(edit self, edit draft: Draft, swap: Swap, bar: Bar) -> Bool {
+  if draft.plan.has(swap.candidate) { return false }
+  var plan = draft.plan
+  plan[swap.at] = swap.candidate
+  if @is_ruled_out(plan, bar) { return false }
+
+  weakest_gain = @solve_goals(plan, bar)
+  if not bar.is_cleared_by(weakest_gain.numerator, weakest_gain.denominator) { return false }
+  draft = Draft { plan, weakest_gain }
+  true
 }
 
 // Tries each swap once, and keeps those that strengthen the weakest gain. Returns true if any did.
-fn Planner.strengthen(edit self, edit plan: List<Int>) -> Bool {
-  var bar = @bar_of(plan, allows_tie: false), has_changed = false
-  for at in 0..plan.size {
-    for candidate in copy @order {
-      if plan.has(candidate) { continue }
-      swapped = plan[..at] + [candidate] + plan[at + 1..]
-      bar.strength = @weakest_gain(swapped, bar) else continue
-      plan[at] = candidate
-      has_changed = true
-    }
+fn Planner.strengthen(edit self, edit draft: Draft) -> Bool {
+  var bar = Bar.above(draft.weakest_gain), has_changed = false
+  for swap in @swaps(draft) {
+    if not @try_swap(edit draft, swap, bar) { continue }
+    bar = :above(copy draft.weakest_gain)
+    has_changed = true
   }
 
   has_changed
 }
 
 // Makes one swap from a taken place to a free one that does as well. Returns false if there's none.
-fn Planner.move_to_free_place(edit self, edit plan: List<Int>) -> Bool {
-  if plan.all(candidate => @candidates[candidate].is_free) { return false }
-  bar = @bar_of(plan, allows_tie: true)
-  for at in 0..plan.size {
-    if @candidates[plan[at]].is_free { continue }
-    for candidate in copy @order {
-      if plan.has(candidate) or not @candidates[candidate].is_free { continue }
-      if @weakest_gain(plan[..at] + [candidate] + plan[at + 1..], bar) is none { continue }
-      plan[at] = candidate
-      return true
-    }
-  }
+fn Planner.move_to_free_place(edit self, edit draft: Draft) -> Bool {
+  moves = @swaps(draft).filter(swap => {
+    not @candidates[draft.plan[swap.at]].is_free and @candidates[swap.candidate].is_free
+  })
 
-  false
+  bar = Bar.at_least(draft.weakest_gain)
+  moves.any(swap => @try_swap(edit draft, swap, bar))
 }
 
 // Proposes a plan that makes the goals possible, as all the candidates together have to.
@@ -216,11 +242,12 @@ pub fn propose(ship: Ship, candidates: [Candidate], goals: List<Maneuver>) -> Li
   var plan = planner.first_plan()
 
   // A swap can leave a candidate spare, and dropping that can make another swap worthwhile. This
-  // ends, since each round makes the plan smaller, or else stronger, or else moves off a taken
-  // place.
+  // ends, since each round makes the plan smaller, or else stronger, or else less crowded.
   loop {
     planner.trim(edit plan)
-    if planner.strengthen(edit plan) { continue }
-    if not planner.move_to_free_place(edit plan) { return plan.sorted() }
+    var draft = planner.start_draft(plan)
+    is_improved = planner.strengthen(edit draft) or planner.move_to_free_place(edit draft)
+    if not is_improved { return draft.plan.sorted() }
+    plan = draft.plan
   }
 }
