@@ -7,7 +7,7 @@ import ./ships { Ship, Thruster }
 pub type NoSuchThruster { pub name: Text }
 
 pub fn NoSuchThruster.message(self) -> Text {
-  "there's no thruster called {@name}{invisible.remark("name", invisible.first_in(@name))}"
+  "there's no thruster called {@name}{invisible.remark("name", @name)}"
 }
 
 pub spec fn works(thruster: Thruster, broken: [Text]) -> Bool {

@@ -132,7 +132,7 @@ fn main() -> u8 {
   }
 
   blueprint = ship_file.parse(input) catch problem {
-    return complain(:bad_input, problem.message())
+    return complain(:bad_input, problem.message(input))
   }
 
   ship = working_ship(blueprint, options.broken) catch e {

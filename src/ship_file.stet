@@ -28,8 +28,7 @@ pub type Mistake =
   | unprintable_name
   | repeated_name(Text)
 
-// `unseen` is the line's first invisible character, if it has one before any comment.
-pub type Problem = on_line(number: Int, Mistake, unseen: Char?) | weightless
+pub type Problem = on_line(number: Int, Mistake) | weightless
 
 fn Mistake.message(self) -> Text {
   match self {
@@ -50,10 +49,14 @@ fn Mistake.message(self) -> Text {
   }
 }
 
-pub fn Problem.message(self) -> Text {
+// `input` is the file that had this problem.
+pub fn Problem.message(self, input: [u8]) -> Text {
   match self {
-    :on_line(number, mistake, unseen) =>
-      "line {number}: {mistake.message()}{invisible.remark("line", unseen)}"
+    :on_line(number, mistake) => {
+      // The line may not be UTF-8. An invisible character in its comment does no harm.
+      line = (split_lines(input).get(number - 1) else panic("the file has that line")).utf8_lossy()
+      "line {number}: {mistake.message()}{invisible.remark("line", before_comment(line))}"
+    }
     :weightless => "the ship weighs nothing, so add a line like this: part hull mass 40 at 0 0 0"
   }
 }
@@ -111,6 +114,8 @@ fn parse_spot(words: [Str]) -> Spot {
   }
 }
 
+fn before_comment(line: Str) -> Str { line.cut('#').0 }
+
 fn is_line_break(c: Char) -> Bool {
   c is '\r' | '\u{b}' | '\u{c}' | '\u{85}' | '\u{2028}' | '\u{2029}'
 }
@@ -157,8 +162,7 @@ fn Draft.add_line(edit self, line: [u8]) {
 
   text = line.utf8() else fail Mistake.not_utf8
   if comment_hides_a_line(text) { fail Mistake.break_in_comment }
-  (before_comment, _) = text.cut('#')
-  words = unicode.words(before_comment).list()
+  words = unicode.words(before_comment(text)).list()
   match words {
     [] => {}
     ["part", ..] => @parts.push(parse_part(words))
@@ -175,11 +179,15 @@ fn Draft.add_line(edit self, line: [u8]) {
   }
 }
 
+fn split_lines(input: [u8]) -> ByteParts {
+  without_byte_order_mark = input.strip_prefix("\u{feff}") else input
+  without_byte_order_mark.split('\n')
+}
+
 pub fn lines_in(input: [u8]) -> List<[u8]> {
   claim result == (input.strip_prefix("\u{feff}") else input).parts('\n')
 
-  without_byte_order_mark = input.strip_prefix("\u{feff}") else input
-  without_byte_order_mark.split('\n').list()
+  split_lines(input).list()
 }
 
 pub fn parse(input: [u8]) -> Blueprint {
@@ -195,7 +203,7 @@ pub fn parse(input: [u8]) -> Blueprint {
 
   // Otherwise the complaint is about the first bad line, or there's none and the ship has no mass.
   claim if fails :weightless { are_valid(lines) }
-  claim if fails :on_line(number, _, _) {
+  claim if fails :on_line(number, _) {
     1 <= number <= lines.size and are_valid(lines[..number - 1]) and not are_valid(lines[..number])
   }
 
@@ -215,10 +223,7 @@ pub fn parse(input: [u8]) -> Blueprint {
     invariant every earlier in lines[..index] { is_aboard(earlier, draft.thrusters) }
     invariant are_different(names_of(draft.thrusters))
 
-    draft.add_line(line) catch mistake {
-      (before_comment, _) = line.cut('#')
-      fail Problem.on_line(index + 1, mistake, invisible.first_in(before_comment.utf8_lossy()))
-    }
+    draft.add_line(line) catch mistake { fail Problem.on_line(index + 1, mistake) }
   }
 
   Blueprint.of(draft.parts, draft.thrusters, draft.spots) else fail Problem.weightless

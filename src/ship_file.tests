@@ -20,9 +20,13 @@ test "a number can be as long as she likes" {
   expect "{ship_from("part star mass {digits} at 0 0 0").balance.mass}" == digits
 }
 
+fn as_third_line(line: [u8]) -> List<u8> {
+  concat([hull, "thruster main at 0 0 0 push 1 0 0\n", line])
+}
+
 fn mistake_in(line: [u8]) -> Mistake? {
-  _ = parse(concat([hull, "thruster main at 0 0 0 push 1 0 0\n", line])) catch problem {
-    :on_line(3, mistake, _) = problem else panic("the wrong line was blamed")
+  _ = parse(as_third_line(line)) catch problem {
+    :on_line(3, mistake) = problem else panic("the wrong line was blamed")
     return mistake
   }
 
@@ -99,12 +103,12 @@ test "a number's leading zeros, and the sign of zero, make no difference" {
 test "a name is repeated however its accent was typed, but not if it has none" {
   rest = "at 0 0 0 push 1 0 0\n"
   first = "{hull}thruster fus\u{e9}e {rest}"
-  expect parse("{first}thruster FUSE\u{301}E {rest}") fails :on_line(3, :repeated_name(_), _)
+  expect parse("{first}thruster FUSE\u{301}E {rest}") fails :on_line(3, :repeated_name(_))
   expect parse("{first}thruster fusee {rest}").thrusters.size == 2
 }
 
 fn complaint_about(line: [u8]) -> Text {
-  Problem.on_line(3, mistake_in(line) else panic("it's a mistake"), none).message()
+  Problem.on_line(3, mistake_in(line) else panic("it's a mistake")).message(as_third_line(line))
 }
 
 test "each complaint says what's wrong" {
