@@ -35,6 +35,13 @@ pub spec fn Mix.fired_of_first(self, count: Int) -> List<Int> {
   range_list(0, count).filter(at => 0 <= at < @shares.size and @shares[at].value() > 0)
 }
 
+// Returns the thrusters that fire.
+pub fn Mix.fired(self) -> List<Int> {
+  claim result == @fired_of_first(@shares.size)
+
+  List.filled_by(@shares.size, thruster => thruster).filter(thruster => @fires(thruster))
+}
+
 pub fn Mix.throttle(self, thruster: Int) -> Fraction {
   require 0 <= thruster < @shares.size
   claim result.is_ratio(@shares[thruster].value(), @full.value())

@@ -59,66 +59,70 @@ fn strength_text(ship: Ship, maneuver: Maneuver, mix: Mix) -> Text {
   "{kind} {mix.strength(ship, maneuver).roughly()}"
 }
 
+spec fn shows_strength(cell: Str, ship: Ship, maneuver: Maneuver, mix: Mix) -> Bool {
+  kind = if maneuver.motion.is_spin { "torque " } else { "force " }
+  mix.shares.size == ship.thrusters.size
+    and cell.bytes == kind.bytes + mix.strength(ship, maneuver).roughly().bytes
+}
+
+type FiringRow {
+  maneuver: Text = "",
+  strength: Text = "",
+  thruster: Text,
+  power: Text,
+  throttle: Text,
+}
+
+fn FiringRow.cells(take self) -> List<Text> {
+  claim result == old [@maneuver, @strength, @thruster, @power, @throttle]
+
+  [@maneuver, @strength, @thruster, @power, @throttle]
+}
+
+spec fn FiringRow.shows_throttle(self, ship: Ship, mix: Mix, thruster: Int) -> Bool {
+  0 <= thruster < ship.thrusters.size
+    and thruster < mix.shares.size
+    and @thruster == ship.thrusters[thruster].name
+    and @power.bytes == mix.throttle(thruster).roughly(100).bytes + "%".bytes
+    and @throttle == mix.throttle(thruster).text()
+}
+
+fn throttle_row(ship: Ship, mix: Mix, thruster: Int) -> FiringRow {
+  claim result.shows_throttle(ship, mix, thruster)
+  claim result.maneuver == "" and result.strength == ""
+
+  throttle = mix.throttle(thruster)
+  FiringRow {
+    thruster: ship.thrusters[thruster].name,
+    power: "{throttle.roughly(100)}%",
+    throttle: "{throttle}",
+  }
+}
+
 // Returns a row for each thruster that fires, and for no other. Only the first names the maneuver.
-fn mix_rows(ship: Ship, maneuver: Maneuver, mix: Mix) -> List<List<Text>> {
+fn mix_rows(ship: Ship, maneuver: Maneuver, mix: Mix) -> List<FiringRow> {
   require mix.shares.size == ship.thrusters.size
   spec fired = mix.fired_of_first(mix.shares.size)
   claim result.size == fired.size
-  claim every at, thruster in fired { shows_throttle(result[at], ship, mix, thruster) }
+  claim every at, thruster in fired { result[at].shows_throttle(ship, mix, thruster) }
   claim every at, row in result {
-    if at == 0 { shows_strength(row, ship, maneuver, mix) } else { row[0] == "" and row[1] == "" }
+    if at == 0 {
+      row.maneuver == maneuver.title and shows_strength(row.strength, ship, maneuver, mix)
+    } else {
+      row.maneuver == "" and row.strength == ""
+    }
   }
 
-  var rows = List<List<Text>>()
-  var heading: List<Text> = [maneuver.title, strength_text(ship, maneuver, mix)]
-  for at, thruster in ship.thrusters {
-    invariant rows.size == mix.fired_of_first(at).size
-    invariant every row, earlier in mix.fired_of_first(at) {
-      shows_throttle(rows[row], ship, mix, earlier)
-    }
-
-    invariant heading.size == 2
-    invariant if rows.is_empty() {
-      shows_strength(heading, ship, maneuver, mix)
-    } else {
-      heading[0] == "" and heading[1] == ""
-    }
-
-    invariant every place, row in rows {
-      if place == 0 {
-        shows_strength(row, ship, maneuver, mix)
-      } else {
-        row.size == 5 and row[0] == "" and row[1] == ""
-      }
-    }
-
-    if not mix.fires(at) { continue }
-    throttle = mix.throttle(at)
-    rows.push(heading + [thruster.name, "{throttle.roughly(100)}%", "{throttle}"])
-    heading = ["", ""]
+  var rows = mix.fired().map(thruster => throttle_row(ship, mix, thruster))
+  if edit rows.first() is some(first) {
+    first.maneuver = maneuver.title
+    first.strength = strength_text(ship, maneuver, mix)
   }
 
   rows
 }
 
-spec fn shows_throttle(row: [Text], ship: Ship, mix: Mix, thruster: Int) -> Bool {
-  0 <= thruster < ship.thrusters.size
-    and thruster < mix.shares.size
-    and row.size == 5
-    and row[2] == ship.thrusters[thruster].name
-    and row[3].bytes == mix.throttle(thruster).roughly(100).bytes + "%".bytes
-    and row[4] == mix.throttle(thruster).text()
-}
-
-spec fn shows_strength(row: [Text], ship: Ship, maneuver: Maneuver, mix: Mix) -> Bool {
-  kind = if maneuver.motion.is_spin { "torque " } else { "force " }
-  mix.shares.size == ship.thrusters.size
-    and row.size >= 2
-    and row[0] == maneuver.title
-    and row[1].bytes == kind.bytes + mix.strength(ship, maneuver).roughly().bytes
-}
-
-fn firing_rows(survey: Survey, maneuver: Maneuver, targets: Targets) -> List<List<Text>> {
+fn firing_rows(survey: Survey, maneuver: Maneuver, targets: Targets) -> List<FiringRow> {
   claim result.is_empty() == not can_do(survey.ship, maneuver)
   claim if survey.findings[Int(maneuver)].mix is some(strongest) {
     mix = targets.apply(strongest, survey.ship, maneuver)
@@ -134,7 +138,11 @@ fn firing_rows(survey: Survey, maneuver: Maneuver, targets: Targets) -> List<Lis
 }
 
 fn firing_section(survey: Survey, targets: Targets) -> Text {
-  var rows = Maneuver.all.flat_map(maneuver => firing_rows(survey, maneuver, targets))
+  var rows = List<List<Text>>()
+  for maneuver in Maneuver.all {
+    for row in take firing_rows(survey, maneuver, targets) { rows.push(row.cells()) }
+  }
+
   if rows.is_empty() { return "Firing table\n  none\n" }
   rows.insert(0, ["Maneuver", "Strength", "Thruster", "Power", "Exact throttle"])
   "Firing table\nEach mix is pure at these exact throttles, with every other thruster off.\n"
@@ -201,12 +209,14 @@ fn plan_rows(plan: Plan) -> List<List<Text>> {
 }
 
 fn promise_row(fitted: Survey, maneuver: Maneuver, targets: Targets) -> List<Text> {
-  claim result.size == 2 and result[0] == maneuver.title
-  claim (result[1] == "still missing") == not can_do(fitted.ship, maneuver)
+  claim result is [title, promise]
+    and title == maneuver.title
+    and (promise == "still missing") == not can_do(fitted.ship, maneuver)
 
   // She's promised just what the firing table will show.
   claim if fitted.findings[Int(maneuver)].mix is some(strongest) {
-    shows_strength(result, fitted.ship, maneuver, targets.apply(strongest, fitted.ship, maneuver))
+    mix = targets.apply(strongest, fitted.ship, maneuver)
+    result is [_, promise] and shows_strength(promise, fitted.ship, maneuver, mix)
   }
 
   strongest = fitted.findings[Int(maneuver)].mix else return [maneuver.title, "still missing"]
