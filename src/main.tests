@@ -2,7 +2,7 @@
 // tested in command/.
 import server/scenarios { CommandResult, run_command, start_command }
 import ./command/tool { with_tool }
-import ./fleet { scout, tug }
+import ./fleet { scout, tug, tug_with_spots }
 import ./model { random_design, titles }
 import ./printout { Printout }
 
@@ -42,6 +42,22 @@ test "prints the report for a file or for standard input" with scenarios {
   with_tool(() => {
     expect run_command("tug") == expected
     expect run_command("-", input: tug) == expected
+  })
+}
+
+const readme: Str = embed "../README.md"
+
+fn as_listing(text: Str) -> Text {
+  text.lines().map(line => if line.is_empty() { "\n" } else { "    {line}\n" }).join("")
+}
+
+test "README.md shows the tug's whole file, its report and its plan" with scenarios {
+  with_tool(() => {
+    report = run_command("-", input: tug_with_spots).stdout
+    plan = run_command("- --suggest 5", input: tug_with_spots).stdout.trim_prefix(report)
+    for shown in [tug_with_spots.utf8_lossy(), report, plan] {
+      expect readme.contains("\n{as_listing(shown)}\n")
+    }
   })
 }
 
