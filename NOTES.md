@@ -25,7 +25,7 @@
   if text follows it, since that text would look like a line of its own.
 - A mass can be zero but not negative, and the whole ship has to weigh something.
 - A thruster with no push is allowed, and never fires.
-- A thruster's name can't hold a control character, or be another thruster's. Parts can share a name.
+- A thruster's name can't hold a control character, or be another thruster's. Parts can share one.
 - Wherever names are compared, capitals don't count but invisible characters do, so `MAIN` is
   `main`, and `main` with a zero-width space isn't.
 - A spot's directions are in small letters, in any order, and may repeat. `push` with none after it
